@@ -1,0 +1,129 @@
+// Decimal numbers as they're written, and the integers that stand for them on the controller.
+// Nothing here goes through a float, so a tolerance of 0.1 is exactly a tenth.
+
+pub const max_units = 1_000_000_000
+const max_exponent = 999  // This is well past what any float can print.
+const max_digits = 18
+
+// A number that's counted in some unit, such as hundredths. Nine digits leave a 32-bit reader room
+// for the difference between any two.
+pub type Units = Int where -max_units <= it <= max_units
+
+// The unit, as a count of decimal places: 2 means hundredths, and -3 means thousands.
+pub type Places = Int where -1100 <= it <= 1100
+
+// A value in halves of a unit. It's even if the value is a whole number of units, and odd if the
+// value lies anywhere between two, which is all that a comparison with whole units needs to know.
+pub type Halves = i32 where -2 * max_units <= it <= 2 * max_units
+
+type Digits = Int where -1_000_000_000_000_000_000 < it < 1_000_000_000_000_000_000
+type Exponent = Int where -max_exponent <= it <= max_exponent
+
+// The number digits × 10^exponent. The digits don't end in 0, so each number has one form.
+pub type Number { digits: Digits, exponent: Exponent }
+
+pub Number is Equal
+
+const powers_of_ten: List<Int> = List.filled_by(max_digits + 1, n => Int(10).pow(n))
+
+// Reads a number such as 12, -.5, 1.5e3 or Fortran's 1.5D+03.
+pub fn Number.read(text: [u8]) -> Number? {
+  var at = if text.get(0) is some('-' | '+') { 1 } else { 0 }
+  var digits = 0, exponent = 0, has_digit = false, has_point = false
+  while at < text.size {
+    byte = text[at]
+    if byte.is_digit() {
+      has_digit = true
+      exponent -= Int(has_point)
+      if digits < powers_of_ten[max_digits - 1] {
+        digits = digits * 10 + Int(byte - '0')
+      } else {
+        // A digit this far down only matters in that it isn't 0, so the last one records that.
+        exponent += 1
+        if byte != '0' and digits % 10 == 0 { digits += 1 }
+      }
+    } else if byte == '.' and not has_point {
+      has_point = true
+    } else {
+      break
+    }
+
+    at += 1
+  }
+
+  if not has_digit { return none }
+  if at < text.size {
+    if text[at] is not ('e' | 'E' | 'd' | 'D') { return none }
+    exponent += try i32.of(try text[at + 1..].to_int())
+  }
+
+  if digits == 0 { return Number { digits: 0, exponent: 0 } }
+  while digits % 10 == 0 {
+    digits /= 10
+    exponent += 1
+  }
+
+  Number {
+    digits: if text[0] == '-' { -digits } else { digits },
+    exponent: try Exponent.of(exponent),
+  }
+}
+
+pub fn Number.sign(self) -> Int { @digits.sign() }
+
+// Returns the fewest places that hold the number exactly, which is negative for 1200.
+pub fn Number.places_needed(self) -> Places { -@exponent }
+
+// Returns the most places at which the number has no more than nine digits. Zero has no such limit.
+pub fn Number.places_allowed(self) -> Places? {
+  if @digits == 0 { return none }
+  size = @digits.abs()
+  9 - @exponent - powers_of_ten.partition_point(power => power <= size)
+}
+
+// Returns none if the result has more than nine digits.
+pub fn Number.units(self, places: Places, rounding: Round) -> Units? {
+  shift = @exponent + places
+  if @digits == 0 { return 0 }
+  if shift > max_digits { return none }
+  if shift >= 0 {
+    return Units.of(try @digits.checked_mul(powers_of_ten[shift]))
+  }
+
+  // Anything under a tenth of a unit rounds as a tenth does.
+  if shift < -max_digits { return Units.of(try @sign().mul_div(1, 10, rounding)) }
+  Units.of(try @digits.mul_div(1, powers_of_ten[-shift], rounding))
+}
+
+pub fn Number.halves(self, places: Places) -> Halves? {
+  i32((try @units(places, :floor)) + (try @units(places, :ceiling)))
+}
+
+// Returns how far an answer is from a value, in halves.
+pub fn distance(answer: i32, value: Halves) -> Int { (2 * Int(answer) - value).abs() }
+
+// Comparing in halves loses nothing. For a value of digits / divisor units, it gives the verdict
+// that exact fractions would.
+pub proof fn halves_are_exact(
+  digits: Int,
+  divisor: Int,
+  value: Halves,
+  answer: i32,
+  tolerance: Units,
+) {
+  require divisor > 0, value == digits.floor_div(divisor) + digits.ceil_div(divisor)
+  claim (distance(answer, value) <= 2 * tolerance)
+    == ((answer - tolerance) * divisor <= digits <= (answer + tolerance) * divisor)
+}
+
+// Writes a count of units as a decimal, with all of its places.
+pub fn units_text(units: Int, places: Places) -> Text {
+  sign = if units < 0 { "-" } else { "" }
+  if places <= 0 {
+    return if units == 0 { "0" } else { "{units}{"0".repeat(-places)}" }
+  }
+
+  digits = units.abs().zero_pad(places + 1)
+  point = digits.size - places
+  "{sign}{digits[..point]}.{digits[point..]}"
+}
