@@ -6,8 +6,9 @@ pub data Column { name: Text, places: Places }
 
 pub fn Column.text(self, units: Int) -> Text { number.units_text(units, @places) }
 
-pub data Axis { column: Column, breakpoints: List<Units> }
-  where breakpoints.size > 0, every i in 1..breakpoints.size { breakpoints[i - 1] < breakpoints[i] }
+pub data Axis { column: Column, breakpoints: Breakpoints }
+
+pub type Breakpoints = List<Units> where it.size > 0, every i in 1..it.size { it[i - 1] < it[i] }
 
 pub fn Axis.first(self) -> Units { @breakpoints[0] }
 pub fn Axis.last(self) -> Units { @breakpoints[@breakpoints.size - 1] }

@@ -7,15 +7,22 @@ import ./number { Units }
 
 pub type Bits = Int where 1 <= it <= 31
 
-// Every code stands for a value that fits in 32 bits, and so does its height above the base.
-pub data Scale { base: Units, step: i32, bits: Bits }
-  where step >= 1, base + ((1 << bits) - 1) * Int(step) <= Int(i32.max_value())
+pub data Scale { base: Units, step: i32, bits: Bits } where is_scale(base, step, bits)
+
+// Every code has to stand for a value that fits in 32 bits.
+pub fn is_scale(base: Units, step: i32, bits: Bits) -> Bool {
+  step >= 1 and base + ((1 << bits) - 1) * Int(step) <= Int(i32.max_value())
+}
 
 pub data Table { axes: List<Axis>, value: Column, scale: Scale, cells: List<u8> }
-  where axes.size > 0,
-    axis.point_count(axes) is some(count) and cells.size == packed_size(count, scale.bits)
+  where fills(axes, cells, scale.bits)
 
-pub fn packed_size(count: Size, bits: Bits) -> Int { (count * bits + 7) / 8 }
+// Whether the bytes hold one cell for each grid point.
+pub fn fills(axes: [Axis], cells: [u8], bits: Bits) -> Bool {
+  axes.size > 0 and axis.point_count(axes) is some(count) and cells.size == packed_size(count, bits)
+}
+
+fn packed_size(count: Size, bits: Bits) -> Int { (count * bits + 7) / 8 }
 
 pub fn pack_codes(codes: [u32], bits: Bits) -> List<u8> {
   require codes.all(code => Int(code) < 1 << bits)

@@ -1,0 +1,54 @@
+fn sample(name: Str = "speed", places: number.Places = 1) -> Header {
+  axes: List<Axis> = [
+    Axis { column: Column { name, places }, breakpoints: [0, 300] },
+    Axis { column: Column { name: "heat", places: 0 }, breakpoints: [-4, 0, 100] },
+  ]
+
+  scale = Scale { base: -100, step: 10, bits: 3 }
+  cells = packed.pack_codes([0, 1, 7, 2, 5, 6], 3)
+  Header {
+    prefix: "pump",
+    tolerance: 5,
+    table: Table { axes, value: Column { name, places: 2 }, scale, cells },
+  }
+}
+
+test "the header says how to ask, and holds the table in narrow arrays" {
+  expect sample()
+    .text()
+    .contains(
+      each(
+        "//   at[0] is \"speed\" in units of 0.1 (from 0 to 300)\n",
+        "in units of 0.01 (within 5 at each original grid point)\n",
+        "#define PUMP_BITS 3\n#define PUMP_BASE (-100)\n#define PUMP_STEP 10\n",
+        "static const uint8_t pump_sizes[] = \{\n  2, 3,\n};\n",
+        "static const int16_t pump_breakpoints[] = \{\n  0, 300, -4, 0, 100,\n};\n",
+        "static const uint8_t pump_cells[] = \{\n  200, 85, 3,\n};\n",
+        "static inline int pump_lookup(const int32_t at[PUMP_AXES], int32_t *answer) \{\n",
+      )
+    )
+
+  expect data_size(sample().table) == 2 + 10 + 3
+}
+
+test "a header reads back, whatever its columns are called" {
+  name = each("speed", "Größe \"a\" */ \\", "x\" in units of 5 (within 9 ", "#ifndef $name")
+  header = sample(name, each(-3, 0, 12))
+  expect Header.read(header.text()) == header
+}
+
+test "an edited reader is refused" {
+  expect Header.read(sample().text().replace("return axis + 1", "return 0")) is none
+}
+
+test "a damaged header is refused, or is still a table that answers" (position: u16, byte: u8?) {
+  var bytes = sample().text().into_bytes()
+  at = Int(position) % 900  // The reader's fixed text comes after this.
+  if byte is some(other) { bytes[at] = other } else { bytes.remove_range(at, at + 1) }
+  if Header.read(bytes.utf8_lossy()) is some(header) {
+    _ = header.table.lookup(header.table.axes.map(axis => Int(axis.last())))
+  }
+}
+
+expect prefix_for("out/Pump 7.table.h") == "pump_7" and prefix_for("flow") == "flow"
+expect prefix_for("7.h") == "table_7" and prefix_for("a.b/.h") == "table_"
