@@ -1,0 +1,54 @@
+fn sheet_of(text: Str) -> Sheet {
+  var sheet = Sheet()
+  for line in text.lines() { sheet.add_line(line) }
+  sheet
+}
+
+fn problem_in(text: Str) -> Text {
+  _ = sheet_of(text) catch problem { return problem.message }
+  "none"
+}
+
+fn numbers(text: Str) -> List<Number> { text.words().filter_map(word => Number.read(word)) }
+
+test "columns are split at commas, or else at blanks" {
+  sheet = sheet_of(
+    each(
+      "x,y,flow\n2,5,0.5\n1,5,7\n2.0,6,-1\n",
+      "\"x\", \"y\",flow\r\n 2 , 5,\"0.5\"\r\n1,5,7\r\n2.0,6,-1",
+      "x y\tflow\n  2  5  5e-1\n1\t5\t7\n2.0 6 -1\n",
+    )
+  )
+
+  expect sheet.names == ["x", "y", "flow"]
+  expect sheet.coordinates == [numbers("2 1"), numbers("5 6")]
+  expect sheet.indexes == [0, 0, 1, 0, 0, 1]
+  expect sheet.values == numbers("0.5 7 -1")
+}
+
+test "comments and blank lines are skipped, but counted" {
+  expect sheet_of("# Pump 7\nx,flow\n\n1,2\n  # more\n3,4\n").lines == [4, 6]
+}
+
+test "a bad line is refused, by its number" {
+  expect problem_in("x,flow\n1,2\n3\n") == "line 3: expected 2 numbers, but found 1"
+  expect problem_in("x,flow\n1,2,3\n") == "line 2: expected 2 numbers, but found more"
+  expect problem_in("x,flow\n1,nan\n") == "line 2: flow isn't a number: \"nan\""
+  expect problem_in("x,flow\n,2\n") == "line 2: x isn't a number: \"\""
+}
+
+test "bad names are refused" {
+  expect problem_in("1,2\n") == "line 1: expected the columns' names, but found 1"
+  expect problem_in("flow\n")
+    == "line 1: expected the names of at least one axis and then the value"
+  expect problem_in("x,x,flow\n") == "line 1: two columns are called x"
+  expect problem_in(each("x,,flow", "x,\u{1b}[0m,flow", "x,a\u{202e},flow"))
+    == "line 1: column 2 needs a name that can be printed"
+}
+
+test "no lines make it panic" (lines: List<List<u8>>, has_names: Bool) {
+  var sheet = if has_names { sheet_of("x,flow") } else { Sheet() }
+  for line in lines {
+    sheet.add_line(line) catch _ { return }
+  }
+}
