@@ -1,0 +1,175 @@
+// The original table, with its entries in order and its numbers in the reader's integer units.
+import ./axis { Axis, Breakpoints, Column }
+import ./number { Halves, Number, Places, Units }
+import ./sheet { Problem, Sheet }
+
+// Entries are in order with the last axis changing fastest.
+pub data Grid {
+  axes: List<Axis>,
+  value: Column,
+  values: List<Halves>,
+  lines: List<Size>,  // Where each entry was in the input.
+  tolerance: Units,
+  rounded_axes: List<Text> = [],  // These had coordinates with more digits than the reader holds.
+}
+  where axes.size > 0,
+    axis.point_count(axes) == values.size,
+    lines.size == values.size,
+    tolerance >= 0
+
+// `places` has the units that the user chose for some columns.
+pub fn Grid.of_sheet(sheet: Sheet, tolerance: Number, places: Map<Text, Places>) -> Grid
+    fails Problem {
+  require tolerance.sign() >= 0
+
+  if sheet.values.is_empty() { fail Problem { message: "the table has no entries" } }
+  for name, _ in places {
+    if not sheet.names.has(name) {
+      fail Problem { message: "--places: no column is called {name}" }
+    }
+  }
+
+  var axes = List<Axis>(), ranks = List<List<Size>>(), rounded_axes = List<Text>()
+  for i, coordinates in sheet.coordinates {
+    column = axis_column(sheet.names[i], coordinates, places.get(sheet.names[i]))
+    if coordinates.any(
+      each_one => each_one.places_needed() > column.places and each_one.sign() != 0
+    ) {
+      rounded_axes.push(column.name)
+    }
+
+    units =
+      coordinates.map(each_one => each_one.units(column.places, :half_even) else panic("it fits"))
+    var sorted = units.sorted()
+    sorted.dedup()
+    ranks.push(units.map(each_one => sorted.partition_point(other => other < each_one)))
+    axes.push(Axis { column, breakpoints: Breakpoints.of(sorted) else panic("they rise") })
+  }
+
+  name = sheet.names[axes.size]
+  value = value_column(name, sheet.values, tolerance, places.get(name))
+  rows = rows_in_order(sheet, axes, ranks, rounded_axes)
+  grid = Grid {
+    axes,
+    value,
+    values: rows.map(row => sheet.values[row].halves(value.places) else panic("it fits")),
+    lines: rows.map(row => sheet.lines[row]),
+    tolerance: tolerance.units(value.places, :floor) else panic("it fits"),
+    rounded_axes,
+  }
+
+  if grid.tolerance == 0 and grid.values.find_where(halves => halves % 2 != 0) is some(entry) {
+    fail Problem {
+      message: "line {grid.lines[entry]}: {name} has digits beyond the reader's unit of {value.text(1)}, so the tolerance has to be at least that",
+    }
+  }
+
+  grid
+}
+
+// By default an axis has the fewest places that its coordinates need, once they're cut to nine
+// digits. So 0.30000000000000004 needs one.
+fn axis_column(name: Str, coordinates: [Number], chosen: Places?) -> Column fails Problem {
+  most = most_places(coordinates) else return Column { name, places: chosen else 0 }
+  var common = 0
+  for coordinate in coordinates {
+    common = common.gcd((coordinate.units(most, :half_even) else panic("it fits")).abs())
+  }
+
+  var fewest = most
+  while common % 10 == 0 {
+    common /= 10
+    fewest -= 1
+  }
+
+  places = chosen else min(max(fewest, 0), most)
+  if places < fewest or places > most {
+    fail Problem {
+      message: "--places: {name} needs at least {fewest}, and can have at most {most}",
+    }
+  }
+
+  Column { name, places }
+}
+
+// By default the tolerance is a whole number of units, and at least 100, so that the reader's
+// rounding uses little of it.
+fn value_column(name: Str, values: [Number], tolerance: Number, chosen: Places?) -> Column
+    fails Problem {
+  wanted = if tolerance.places_allowed() is some(nine_digits) {
+    max(nine_digits - 6, tolerance.places_needed())
+  } else {
+    values.map(value => value.places_needed()).max() else 0
+  }
+
+  limits = [most_places(values), tolerance.places_allowed()].filter_map(limit => limit)
+  most = limits.min() else return Column { name, places: chosen else 0 }
+  places = chosen else min(max(wanted, 0), most)
+  if places > most {
+    fail Problem { message: "--places: {name} can have at most {most}" }
+  }
+
+  Column { name, places }
+}
+
+// Returns the most places that all the numbers allow, or none if they're all zero.
+fn most_places(numbers: [Number]) -> Places? {
+  var most: Places? = none
+  for each_one in numbers {
+    if each_one.places_allowed() is some(allowed) { most = min(most else allowed, allowed) }
+  }
+
+  most
+}
+
+// Returns the sheet's row for each grid point, and fails unless each has exactly one.
+fn rows_in_order(sheet: Sheet, axes: [Axis], ranks: [List<Size>], rounded_axes: [Text]) -> List<u32>
+    fails Problem {
+  // Scattered points can span a grid that's too large to hold. But if it has more points than the
+  // sheet has rows, one of the first rows + 1 is missing, so only those are looked for.
+  count = sheet.values.size
+  wanted = if axis.point_count(axes) is some(points) { min(points, count + 1) } else { count + 1 }
+  var rows: List<u32?> = List.filled(wanted, none)
+  for row in 0..count {
+    var entry = 0
+    for i, axis in axes {
+      entry = entry * axis.breakpoints.size + ranks[i][sheet.indexes[row * axes.size + i]]
+      if entry >= wanted { break }
+    }
+
+    if entry >= wanted { continue }
+    if rows[entry] is some(earlier) {
+      hint = if rounded_axes.is_empty() {
+        ""
+      } else {
+        ", once {rounded_axes.join(" and ")} is rounded"
+      }
+
+      fail Problem {
+        message: "line {sheet.lines[row]}: line {sheet.lines[earlier]} already has {point_text(axes, entry)}{hint}",
+      }
+    }
+
+    rows[entry] = u32(row)
+  }
+
+  List.filled_by(wanted, entry => rows[entry] else fail Problem {
+    message: "no line has {point_text(axes, entry)}. Every column but the last is an axis, and each combination needs a line",
+  })
+}
+
+// Returns an entry's coordinates.
+pub fn point_of(axes: [Axis], entry: Size) -> List<Int> {
+  var point = List.filled(axes.size, 0), rest = entry
+  for i, axis in reverse axes {
+    point[i] = axis.breakpoints[rest % axis.breakpoints.size]
+    rest /= axis.breakpoints.size
+  }
+
+  point
+}
+
+pub fn point_text(axes: [Axis], entry: Size) -> Text {
+  point = point_of(axes, entry)
+  List.filled_by(axes.size, i => "{axes[i].column.name}={axes[i].column.text(point[i])}").join(" ")
+}

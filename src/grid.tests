@@ -1,0 +1,67 @@
+import ./helpers { grid_of }
+
+fn problem_in(text: Str, tolerance: Str = "1", places: [(Text, Places)] = []) -> Text {
+  _ = grid_of(text, tolerance, places) catch problem { return problem.message }
+  "none"
+}
+
+test "entries are put in order, whatever order they came in" {
+  grid = grid_of("x y v; 2 0.5 4; -1 0.25 1; 2 0.25 3.00001; -1 0.5 2", "0.5")
+  expect grid.axes[0] == Axis { column: Column { name: "x", places: 0 }, breakpoints: [-1, 2] }
+  expect grid.axes[1] == Axis { column: Column { name: "y", places: 2 }, breakpoints: [25, 50] }
+  expect grid.value.places == 3 and grid.tolerance == 500
+  expect grid.values == [2000, 4000, 6001, 8000] and grid.lines == [3, 5, 4, 2]
+  expect point_text(grid.axes, 2) == "x=2 y=0.25" and grid.rounded_axes.is_empty()
+}
+
+test "a gap or a repeat is refused" {
+  expect problem_in("x y v; 1 1 0; 1 2 0; 2 2 0").starts_with("no line has x=2 y=1. ")
+  expect problem_in("x y v; 1 1 0; 1 2 0; 2 2 0; 1 2.0 0") == "line 5: line 3 already has x=1 y=2"
+  expect problem_in(each("", "x v")) == "the table has no entries"
+}
+
+test "scattered points are refused without making their grid" {
+  lines = List.filled_by(500, i => "{i} ".repeat(9))
+  expect problem_in("a b c d e f g h v;{lines.join(";")}")
+    .starts_with("no line has a=0 b=0 c=0 d=0 e=0 f=0 g=0 h=1. ")
+}
+
+test "a float's stray digits are rounded off a coordinate" {
+  grid = grid_of("x v; 2.7e-17 0; 0.1 0; 0.30000000000000004 0", "1")
+  expect grid.axes[0].breakpoints == [0, 1, 3] and grid.rounded_axes == ["x"]
+  expect grid_of("x v; 0.9999999999999999 0", "1").axes[0].breakpoints == [1]
+  expect problem_in("x v; 1 0; 1.0000000001 0")
+    == "line 3: line 2 already has x=1, once x is rounded"
+}
+
+test "very large and very small numbers get units to match" {
+  grid = grid_of("x v; 1e12 1e-30; 2e12 3e-30", "1e-32")
+  expect grid.axes[0].column.places == -4 and grid.value.places == 34
+  expect grid.values == [20_000, 60_000] and grid.tolerance == 100
+  expect grid_of("x v; 0 0", "0").values == [0] and grid_of("x v; 0 0", "1").rounded_axes.is_empty()
+}
+
+test "the answer's unit holds the tolerance, as far as nine digits allow" {
+  expect grid_of("x v; 0 1.5", "0.12345").tolerance == 12345
+  expect grid_of("x v; 0 1.5", "5000").value.places == 0
+  expect grid_of("x v; 0 1.5; 1 2.125", "0").value.places == 3
+  expect grid_of("x v; 0 1234567.5", "0.019").tolerance == 1
+  expect problem_in("x v; 0 1; 1 1234567.891", each("0", "0.009"))
+    == "line 3: v has digits beyond the reader's unit of 0.01, so the tolerance has to be at least that"
+}
+
+test "the user can choose units, but not ones that lose a coordinate or overflow" {
+  text = "x v; 0.5 1; 20 2"
+  grid = grid_of(text, "0.25", [("x", 3), ("v", 1)])
+  expect grid.axes[0].breakpoints == [500, 20_000] and grid.tolerance == 2
+  expect problem_in(text, "1", [("x", each(0, 8))])
+    == "--places: x needs at least 1, and can have at most 7"
+  expect problem_in(text, "1", [("v", 9)]) == "--places: v can have at most 8"
+  expect problem_in(text, "1", [("y", 1)]) == "--places: no column is called y"
+}
+
+test "no numbers make it panic" (rows: List<(Int, i8, Int, i8)>, tolerance: u32, exponent: i8) {
+  var text = "x v"
+  for (x, x_exponent, v, v_exponent) in rows { text.add(";{x}e{x_exponent} {v}e{v_exponent}") }
+  _ = problem_in(text, "{tolerance}e{exponent}")
+}
