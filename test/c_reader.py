@@ -1,0 +1,106 @@
+#!/usr/bin/env python3
+"""Packs tables with the built program, compiles each header, and questions the real C reader.
+
+Answers are compared with the input's own text as exact fractions, by code that shares nothing
+with the program.
+"""
+import itertools
+import math
+import os
+import random
+import re
+import shutil
+import subprocess
+import sys
+from fractions import Fraction
+
+PROGRAM = os.environ["PROGRAM"]
+STRICT = ["-std=c99", "-pedantic", "-Wall", "-Wextra", "-Wshadow", "-Werror"]
+UNTOUCHED = 123456789
+
+# Prints the status and the answer for each question on standard input.
+DRIVER = """
+#include <stdio.h>
+#include "t.h"
+int main(void) {
+  for (;;) {
+    int32_t at[T_AXES], answer = %d;
+    int i, status;
+    for (i = 0; i < T_AXES; i++) {
+      long number;
+      if (scanf("%%ld", &number) != 1) return 0;
+      at[i] = (int32_t)number;
+    }
+    status = t_lookup(at, &answer);
+    printf("%%d %%ld\\n", status, (long)answer);
+  }
+}
+""" % UNTOUCHED
+
+
+def run(*command, text=""):
+    done = subprocess.run(command, input=text, capture_output=True, text=True)
+    assert done.returncode == 0, (command, done.stderr)
+    return done.stdout
+
+
+def ask_c(questions):
+    lines = "\n".join(" ".join(map(str, question)) for question in questions)
+    replies = [tuple(map(int, line.split())) for line in run("./reader", text=lines).splitlines()]
+    assert len(replies) == len(questions)
+    return replies
+
+
+def try_table(axes, value_at, tolerance):
+    rows = [[str(x) for x in point] + [str(value_at(*point))] for point in itertools.product(*axes)]
+    random.shuffle(rows)
+    names = ["x%d */ ??/ \\" % i for i in range(len(axes))] + ["value"]
+    run(PROGRAM, "pack", "-", "-t", tolerance, "-o", "t.h", text="\n".join(map(",".join, [names] + rows)))
+    run("cc", *STRICT, "-fsanitize=undefined", "-fno-sanitize-recover", "driver.c", "-o", "reader")
+
+    header = open("t.h").read()
+    assert not re.search(r"\b(float|double)\b", header)
+    *units, answer_unit = map(Fraction, re.findall(r'" in units of (\S+)', header))
+
+    def question_for(point):
+        return [round(Fraction(str(x)) / unit) for x, unit in zip(point, units)]
+
+    for row, (status, answer) in zip(rows, ask_c([question_for(row[:-1]) for row in rows])):
+        assert status == 0, row
+        assert abs(answer * answer_unit - Fraction(row[-1])) <= Fraction(tolerance), (row, answer)
+
+    lows, highs = question_for(map(min, axes)), question_for(map(max, axes))
+    for i in range(len(axes)):
+        outside = [lows[i] - 1, highs[i] + 1, -(2**31), 2**31 - 1]
+        replies = ask_c([lows[:i] + [x] + lows[i + 1 :] for x in outside])
+        assert replies == [(i + 1, UNTOUCHED)] * 4, replies
+
+
+def pump(speed, pressure, heat):
+    return speed / 30 * math.sqrt(1 - pressure / (4 + speed / 400)) * (1 - 3e-5 * (heat - 20) ** 2)
+
+
+def main():
+    if not shutil.which("cc"):
+        open(os.environ["SKIP_FILE"], "w").write("there's no C compiler")
+        sys.exit(0)
+
+    random.seed(1)
+    open("driver.c", "w").write(DRIVER)
+    pump_axes = [range(500, 3601, 100), [i * 0.1 for i in range(41)], range(-20, 91, 10)]
+    for tolerance in ["2", "0.05", "0.0001"]:
+        try_table(pump_axes, pump, tolerance)
+
+    try_table([range(2000)], lambda x: math.sin(x / 100), "1e-3")
+    try_table([range(200), [7]], lambda x, _: abs(x - 77) * 0.25, "0")
+    try_table([range(4)] * 6, lambda *xs: sum(xs) + random.random(), "0.7")
+    try_table([[5]], lambda _: -3, "0")
+    try_table([[1e12, 2e12, 4e12], [1e-20, 3e-20]], lambda x, y: x * y, "1e-10")
+
+    # Cells of many widths, on the widest axis that there can be.
+    widest = [-999999999, -5, 0, 1, 77, 4000, 999999998, 999999999]
+    for size in [1, 100, 10**4, 10**6, 10**8, 999999999]:
+        try_table([widest, widest], lambda *_: random.randint(-size, size), "0")
+
+
+main()
