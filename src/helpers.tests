@@ -1,4 +1,5 @@
 // Ways for the tests to make a Grid.
+import random
 import ./grid { Grid }
 import ./number { Number, Places }
 import ./sheet { Sheet }
@@ -8,4 +9,34 @@ pub fn grid_of(text: Str, tolerance: Str, places: [(Text, Places)] = []) -> Grid
   var sheet = Sheet()
   for line in text.replace(";", "\n").lines() { sheet.add_line(line) }
   Grid.of_sheet(sheet, Number.read(tolerance) else panic("a number"), Map.of_pairs(copy places))
+}
+
+type Length = Int where 1 <= it <= 7
+pub type Texture = flat | straight | curved | noisy | spiked
+
+// A recipe for a table with up to four uneven axes.
+pub data Sample { first: Length, others: [Length?; 3], texture: Texture, tolerance: u8, seed: u32 }
+
+pub fn Sample.grid(self) -> Grid {
+  var rng = random.new(@seed), rows: List<List<Int>> = [[]]
+  lengths = [3 * @first - 2] + @others.filter_map(length => length).map(length => Int(length))
+  for length in lengths {
+    coordinates = List.filled_by(length, i => 3 * i - 7 + rng.below(3))
+    rows = rows.flat_map(row => coordinates.map(x => row + [x]))
+  }
+
+  var text = "{List.filled_by(lengths.size, i => "x{i}").join(" ")} v"
+  for row in rows {
+    hundredths = match @texture {
+      :flat => 42
+      :straight => 37 * row.sum()
+      :curved => row.sum(x => x * x) + row[0] * row[row.size - 1]
+      :noisy => 20 * row.sum() + rng.below(200)
+      :spiked => if rng.below(30) == 0 { 900 } else { row[0] }
+    }
+
+    text.add(";{row.map(x => "{x}").join(" ")} {hundredths}e-2")
+  }
+
+  grid_of(text, "{@tolerance}e-2")
 }
