@@ -45,7 +45,7 @@ fn pack(input: Path?, options: Pack) {
   }
 
   grid = Grid.of_sheet(read_sheet(input), tolerance, places)
-  table = thinning.thin(grid)
+  table = thinning.thin(grid).table(grid)
   text = Header {
     prefix: c_file.prefix_for(options.out.text()),
     tolerance: grid.tolerance,

@@ -1,12 +1,96 @@
 // Chooses the breakpoints and the scale.
+//
+// Every removal is judged by the reader's own integer answers at the original grid points, so the
+// errors of the axes and of the scale can't add up unseen. Limits on error are in halves.
+import ./draft { Draft, all_breakpoints }
 import ./grid { Grid }
-import ./packed { Table }
-import ./scaling { Spread, code_for }
+import ./number
+import ./packed { Bits }
+import ./scaling { Spread }
 
-// For now this keeps every breakpoint, and every value to the unit.
-pub fn thin(grid: Grid) -> Table {
+// Returns a draft that's within the tolerance, and wouldn't be with any one breakpoint fewer.
+pub fn thin(grid: Grid) -> Draft {
   spread = Spread.of_values(grid.values)
-  scale = spread.scale(spread.exact_bits())
-  codes = grid.values.map(value => code_for(scale, value))
-  Table { axes: grid.axes, value: grid.value, scale, cells: packed.pack_codes(codes, scale.bits) }
+  thin_at_width(grid, spread, spread.exact_bits())
+}
+
+fn thin_at_width(grid: Grid, spread: Spread, bits: Bits) -> Draft {
+  limit = 2 * grid.tolerance
+  var draft = Draft(grid, spread.scale(bits))
+  axes = List.filled_by(grid.axes.size, i => i).filter(i => grid.axes[i].breakpoints.size > 2)
+
+  // An axis that used up the whole tolerance would leave the others dense, so at first each gets an
+  // equal share of what the scale's rounding leaves.
+  rounding = min(spread.worst_rounding(bits), limit)
+  for turn, axis in axes {
+    share = rounding + (limit - rounding) * (turn + 1) / axes.size
+    _ = sweep(grid, edit draft, axis, all_breakpoints(grid.axes[axis]), share)
+  }
+
+  // Some won't have needed their share, so the earlier axes choose again with all that's left.
+  for axis in axes.first_items(max(axes.size - 1, 0)) {
+    _ = sweep(grid, edit draft, axis, all_breakpoints(grid.axes[axis]), limit)
+  }
+
+  prune(grid, edit draft)
+  draft
+}
+
+// Removes breakpoints until each one that's left is needed. A removal on one axis changes the
+// errors on the others, so it ends only when every axis has been swept since the last one.
+fn prune(grid: Grid, edit draft: Draft) {
+  var axis = 0, settled = 0
+  while settled < grid.axes.size {
+    has_shrunk = sweep(grid, edit draft, axis, copy draft.kept(axis), 2 * grid.tolerance)
+    settled = if has_shrunk { 0 } else { settled + 1 }
+    axis = (axis + 1) % grid.axes.size
+  }
+}
+
+// Chooses an axis's breakpoints from the candidates, by taking long strides from the first to the
+// last. If that needs fewer than the draft has, it keeps them and returns true.
+fn sweep(grid: Grid, edit draft: Draft, axis: Size, candidates: [Size], limit: Int) -> Bool {
+  if draft.kept(axis).size <= 2 { return false }
+  var chosen: List<Size> = [candidates[0]], at = 0, stride = 1
+  while at < candidates.size - 1 {
+    stride = longest_stride(stride, candidates.size - 1 - at, length => {
+      draft.all_answers_between(
+        grid,
+        axis,
+        candidates[at],
+        candidates[at + length],
+        (entry, answer) => { number.distance(answer, grid.values[entry]) <= limit },
+      )
+    })
+
+    // A layer that was removed may not be good enough to bring back.
+    if stride == 0 { return false }
+    at += stride
+    chosen.push(candidates[at])
+  }
+
+  if chosen.size >= draft.kept(axis).size { return false }
+  draft.keep(grid, axis, chosen)
+  true
+}
+
+// Returns a length that fits, or else 0, such that one more doesn't fit or is over `most`. A try
+// costs as much as its length, and neighboring strides are alike, so it searches out from a guess.
+fn longest_stride(guess: Int, most: Int, fits: fn(Int) -> Bool) -> Int {
+  require guess >= 1, most >= 1
+
+  var good = 0, bad = most + 1, length = min(guess, most), jump = 1
+  while bad - good > 1 {
+    if fits(length) {
+      good = length
+      length += jump
+    } else {
+      bad = length
+      length -= jump
+    }
+
+    if good < length < bad { jump *= 2 } else { length = good + (bad - good) / 2 }
+  }
+
+  good
 }

@@ -1,0 +1,82 @@
+import ./grid { point_of }
+import ./helpers { Sample, grid_of }
+import ./packed { Table }
+
+fn breakpoints_left(text: Str, tolerance: Str) -> List<List<Int>> {
+  grid = grid_of(text, tolerance)
+  thin(grid).table(grid).axes.map(axis => axis.breakpoints.map(units => Int(units)))
+}
+
+fn square_table(side: Int, value: fn(Int, Int) -> Int) -> Text {
+  var text = "x y v"
+  for x in 0..=side {
+    for y in 0..=side { text.add(";{x} {y} {value(x, y)}") }
+  }
+
+  text
+}
+
+// Asks the table's own reader about each entry, one at a time.
+fn is_within_tolerance(grid: Grid, table: Table) -> Bool {
+  for entry, value in grid.values {
+    answer = Int(table.lookup(point_of(grid.axes, entry)))
+    if value < 2 * (answer - grid.tolerance) or value > 2 * (answer + grid.tolerance) {
+      return false
+    }
+  }
+
+  true
+}
+
+test "only the ends and the corners of straight lines remain" {
+  expect breakpoints_left(square_table(20, (x, y) => 3 * x - 7 * y + x * y), "0")
+    == [[0, 20], [0, 20]]
+  expect breakpoints_left(square_table(20, (x, y) => (x - 3).abs() + (y - 12).abs()), "0.1")
+    == [[0, 3, 20], [0, 12, 20]]
+}
+
+test "one stray entry keeps its row and column, and their neighbors" {
+  expect breakpoints_left(square_table(20, (x, y) => if x == 5 and y == 9 { 10 } else { 0 }), "1")
+    == [[0, 4, 5, 6, 20], [0, 8, 9, 10, 20]]
+}
+
+test "a breakpoint goes if it's off by exactly the tolerance, and stays if by more" {
+  expect breakpoints_left("x v; 0 0; 1 1; 2 0", "1") == [[0, 2]]
+  expect breakpoints_left("x v; 0 0; 1 1.0000000000000000000001; 2 0", "1") == [[0, 1, 2]]
+}
+
+test "the axes share the tolerance, and a straight one gives up its share" {
+  // A stride of n on a parabola is off by n² / 4, so half of 50 allows strides of 10.
+  expect breakpoints_left(square_table(60, (x, y) => x * x + y * y), "51").map(axis => axis.size)
+    == [7, 7]
+  expect breakpoints_left(square_table(60, (x, y) => x * x + y), "26").map(axis => axis.size)
+    == [7, 2]
+}
+
+test "every entry is within tolerance, the ends remain, and no other breakpoint could go" (
+  sample: Sample,
+) {
+  grid = sample.grid()
+  draft = thin(grid)
+  table = draft.table(grid)
+  expect is_within_tolerance(grid, table)
+  for i, axis in grid.axes {
+    expect table.axes[i].first() == axis.first() and table.axes[i].last() == axis.last()
+    kept = draft.kept(i)
+    for k in 1..kept.size - 1 {
+      var thinner = copy draft
+      thinner.keep(grid, i, kept.filter(index => index != kept[k]))
+      expect not is_within_tolerance(grid, thinner.table(grid))
+    }
+  }
+}
+
+test "a stride fits and the next doesn't, from any guess" (
+  fitting: List<Bool>,
+  first: Bool,
+  guess: u8,
+) {
+  fits = [true, first] + fitting + [false]
+  stride = longest_stride(Int(guess) + 1, fits.size - 2, length => fits[length])
+  expect fits[stride] and not fits[stride + 1]
+}
