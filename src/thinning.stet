@@ -2,16 +2,35 @@
 //
 // Every removal is judged by the reader's own integer answers at the original grid points, so the
 // errors of the axes and of the scale can't add up unseen. Limits on error are in halves.
+import parallel
+import ./c_file
 import ./draft { Draft, all_breakpoints }
 import ./grid { Grid }
 import ./number
 import ./packed { Bits }
 import ./scaling { Spread }
 
-// Returns a draft that's within the tolerance, and wouldn't be with any one breakpoint fewer.
+// Each bit halves the scale's rounding. After this many, another costs more than it frees.
+const widths_to_try = 6
+
+// Returns a draft that's within the tolerance, and wouldn't be with any one breakpoint fewer, or
+// with narrower codes.
+//
+// Narrow codes use up tolerance that could have removed breakpoints, so it thins the table at
+// several widths, and takes the smallest result.
 pub fn thin(grid: Grid) -> Draft {
   spread = Spread.of_values(grid.values)
-  thin_at_width(grid, spread, spread.exact_bits())
+  var widths = List<Bits>()
+  for bits in 1..=spread.exact_bits() {
+    if bits == spread.exact_bits() or spread.worst_rounding(bits) <= 2 * grid.tolerance {
+      widths.push(bits)
+    }
+  }
+
+  drafts =
+    parallel.map(widths.first_items(widths_to_try), bits => thin_at_width(grid, spread, bits))
+  drafts.min_by(draft => c_file.data_size(draft.table(grid)))
+    else panic("the exact width always does")
 }
 
 fn thin_at_width(grid: Grid, spread: Spread, bits: Bits) -> Draft {
@@ -33,7 +52,31 @@ fn thin_at_width(grid: Grid, spread: Spread, bits: Bits) -> Draft {
   }
 
   prune(grid, edit draft)
+  while narrow(grid, edit draft) { prune(grid, edit draft) }
   draft
+}
+
+// Gives the values that remain the narrowest scale that keeps every entry within the tolerance.
+// Returns false if none is narrower than the draft's.
+fn narrow(grid: Grid, edit draft: Draft) -> Bool {
+  spread = Spread.of_values(draft.survivors(grid))
+  wide = draft.scale
+  for bits in 1..=min(wide.bits - 1, spread.exact_bits()) {
+    draft.scale = spread.scale(bits)
+    if draft.all_answers(
+      grid,
+      (entry, answer) => is_near(grid, entry, answer, 2 * grid.tolerance),
+    ) {
+      return true
+    }
+  }
+
+  draft.scale = wide
+  false
+}
+
+inline fn is_near(grid: Grid, entry: Int, answer: i32, limit: Int) -> Bool {
+  number.distance(answer, grid.values[entry]) <= limit
 }
 
 // Removes breakpoints until each one that's left is needed. A removal on one axis changes the
@@ -54,12 +97,13 @@ fn sweep(grid: Grid, edit draft: Draft, axis: Size, candidates: [Size], limit: I
   var chosen: List<Size> = [candidates[0]], at = 0, stride = 1
   while at < candidates.size - 1 {
     stride = longest_stride(stride, candidates.size - 1 - at, length => {
+      (low, high) = (candidates[at], candidates[at + length])
       draft.all_answers_between(
         grid,
         axis,
-        candidates[at],
-        candidates[at + length],
-        (entry, answer) => { number.distance(answer, grid.values[entry]) <= limit },
+        low,
+        high,
+        (entry, answer) => is_near(grid, entry, answer, limit),
       )
     })
 

@@ -80,3 +80,22 @@ test "a stride fits and the next doesn't, from any guess" (
   stride = longest_stride(Int(guess) + 1, fits.size - 2, length => fits[length])
   expect fits[stride] and not fits[stride + 1]
 }
+
+test "codes are as narrow as the values that remain allow" {
+  ramp = grid_of(square_table(20, (x, _) => 1000 * x), "0.1")
+  expect thin(ramp).scale.bits == 1
+
+  // A step of 100 / 7 is too coarse for a tolerance of 4, and one of 100 / 15 will do.
+  jagged = grid_of(square_table(20, (x, y) => (x * x * 31 + y * y * 57 + x * y * 17) % 101), "4")
+  expect thin(jagged).scale.bits == 4
+}
+
+test "no narrower scale would do for the values that remain" (sample: Sample) {
+  grid = sample.grid()
+  var draft = thin(grid)
+  spread = Spread.of_values(draft.survivors(grid))
+  for bits in 1..draft.scale.bits {
+    draft.scale = spread.scale(bits)
+    expect not is_within_tolerance(grid, draft.table(grid))
+  }
+}
