@@ -6,6 +6,7 @@ import ./c_file { Header }
 import ./check
 import ./grid { Grid }
 import ./number { Number, Places }
+import ./report
 import ./sheet { Problem, Sheet }
 import ./thinning
 
@@ -23,9 +24,10 @@ type Command =
   | pack(table: cli.FileOrDash, Pack)  // thin a table, write it with its reader as C, and report
 
 data Pack {
-  tolerance: Text,     // how far an answer may be from an entry, in the value's own unit
-  out: cli.File,       // the C header to write
-  places: List<Text>,  // have the reader count a column with N decimal places
+  tolerance: Text,             // how far an answer may be from an entry, in the value's own unit
+  out: cli.File,               // the C header to write
+  places: List<Text>,          // have the reader count a column with N decimal places
+  entries: report.Listed = 3,  // name up to N entries for each breakpoint, worst first
 }
 
 Options is cli.Cli { command as "COMMAND" }
@@ -45,7 +47,8 @@ fn pack(input: Path?, options: Pack) {
   }
 
   grid = Grid.of_sheet(read_sheet(input), tolerance, places)
-  table = thinning.thin(grid).table(grid)
+  draft = thinning.thin(grid)
+  table = draft.table(grid)
   text = Header {
     prefix: c_file.prefix_for(options.out.text()),
     tolerance: grid.tolerance,
@@ -57,6 +60,9 @@ fn pack(input: Path?, options: Pack) {
   }
 
   io.save(options.out.path(), text) catch e { fail Failure.write_failed("{e}") }
+  io.with_stdout(add => report.write(grid, draft, options.entries, add)) catch e {
+    fail Failure.write_failed("the table was saved, but its report is incomplete: {e}")
+  }
 }
 
 fn read_tolerance(text: Str) -> Number {

@@ -70,3 +70,27 @@ test "two commands at once act as if one ran after the other" (
 ) with scenarios {
   with_tool(() => check_concurrent(first.arguments, second.arguments))
 }
+
+test "the report names the entries that kept each breakpoint" with scenarios {
+  with_tool(() => {
+    report = """
+      Packed 12 entries into 16 bytes: 3 x 2 cells of 5 bits.
+      A cell's flow is 8.000 plus its code times 0.742.
+      The reader was asked about every entry, and answered within 0.300.
+
+      speed keeps 3 of 4 breakpoints
+        100 is an end of the range
+        300 is kept by 6 entries, and most of all by:
+          line 10, speed=300 pressure=2.0: 28.000 would read 21.851, off by 6.149
+        400 is an end of the range
+
+      pressure keeps 2 of 3 breakpoints
+        1.0 is an end of the range
+        2.0 is an end of the range
+
+      """
+
+    expect run_command("pack pump.csv -t 0.3 -o a.h --entries 1")
+      == CommandResult { stdout: report }
+  })
+}

@@ -1,0 +1,99 @@
+// Says what was packed, and which entries kept each remaining breakpoint.
+import ./axis { Column }
+import ./c_file
+import ./draft { Draft }
+import ./grid { Grid, point_text }
+import ./number
+
+pub type Listed = Int where it >= 1
+
+// An entry that would be out of tolerance, with the answer that it would get, and the error in
+// halves.
+data Miss { entry: Size, answer: i32, error: Int }
+
+// How many entries need a breakpoint, and the worst of them, worst first.
+data Reason { count: Size, worst: List<Miss> }
+
+fn is_milder(a: Miss, b: Miss) -> Bool { (a.error, -a.entry) < (b.error, -b.entry) }
+
+// Finds what would go wrong if an axis lost its kept breakpoint k, and nothing else changed.
+fn reason_to_keep(grid: Grid, edit draft: Draft, axis: Size, k: Size, listed: Listed) -> Reason {
+  (low, high) = (draft.kept(axis)[k - 1], draft.kept(axis)[k + 1])
+  var count = 0, worst = Heap<Miss>()
+  _ = draft.all_answers_between(grid, axis, low, high, (entry, answer) => {
+    miss = Miss { entry, answer, error: number.distance(answer, grid.values[entry]) }
+    if miss.error > 2 * grid.tolerance {
+      count += 1
+      if worst.size < listed {
+        worst.push(miss, is_milder)
+      } else if worst.peek() is some(mildest) and is_milder(mildest, miss) {
+        worst.replace_first(miss, is_milder)
+      }
+    }
+
+    true
+  })
+
+  if count == 0 { panic("thinning left a breakpoint that nothing needs") }
+  Reason { count, worst: worst.into_list().sorted_by(miss => (-miss.error, miss.entry)) }
+}
+
+// Passes the report to `add`, a piece at a time. It names up to `listed` entries for a breakpoint.
+pub fn write<E>(grid: Grid, take draft: Draft, listed: Listed, add: fn([u8]) fails E) {
+  add(summary(grid, draft))
+  for i, axis in grid.axes {
+    kept = copy draft.kept(i)
+    add(
+      "\n{axis.column.name} keeps {kept.size} of {axis.breakpoints.size.with_noun("breakpoint", "breakpoints")}\n"
+    )
+    for k, index in kept {
+      add("  {axis.column.text(axis.breakpoints[index])} ")
+      if k == 0 or k == kept.size - 1 {
+        add("is an end of the range\n")
+      } else {
+        add(reason_text(grid, reason_to_keep(grid, edit draft, i, k, listed)))
+      }
+    }
+  }
+}
+
+fn summary(grid: Grid, draft: Draft) -> Text {
+  table = draft.table(grid)
+  value = grid.value
+  sizes = table.axes.map(axis => "{axis.breakpoints.size}").join(" x ")
+  var text = """
+    Packed {grid.values.size.with_noun("entry", "entries")} into {c_file.data_size(table).with_commas()} bytes: {sizes} cells of {table.scale.bits.with_noun("bit", "bits")}.
+    A cell's {value.name} is {value.text(table.scale.base)} plus its code times {value.text(table.scale.step)}.
+    The reader was asked about every entry, and answered within {value.text(grid.tolerance)}.
+
+    """
+
+  for axis in grid.axes {
+    if grid.rounded_axes.has(axis.column.name) {
+      text.add(
+        "Note: {axis.column.name} had too many digits, and was rounded to units of {axis.column.text(1)}.\n"
+      )
+    }
+  }
+
+  text
+}
+
+fn reason_text(grid: Grid, reason: Reason) -> Text {
+  var text = "is kept by {reason.count.with_noun("entry", "entries")}"
+  text.add(if reason.worst.size < reason.count { ", and most of all by:\n" } else { ":\n" })
+  for miss in reason.worst {
+    text.add("    line {grid.lines[miss.entry]}, {point_text(grid.axes, miss.entry)}: ")
+    text.add(
+      "{halves_text(grid.value, grid.values[miss.entry])} would read {grid.value.text(miss.answer)}, "
+    )
+    text.add("off by {halves_text(grid.value, miss.error)}\n")
+  }
+
+  text
+}
+
+// Three dots stand for digits beyond the reader's unit.
+fn halves_text(column: Column, halves: Int) -> Text {
+  "{if halves < 0 { "-" } else { "" }}{column.text(halves.abs() / 2)}{if halves % 2 != 0 { "..." } else { "" }}"
+}

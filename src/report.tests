@@ -1,0 +1,55 @@
+import ./grid { point_of }
+import ./helpers { Sample, grid_of }
+import ./thinning
+
+fn report_on(grid: Grid, listed: Listed) -> Text {
+  var bytes = List<u8>()
+  write(grid, thinning.thin(grid), listed, piece => bytes.extend(piece))
+  bytes.utf8_lossy()
+}
+
+test "a report worked by hand" {
+  grid = grid_of("x v; 0 0; 1 -2; 2.0000000000001 -4.000001; 3 -2; 4 0", "1")
+  expect report_on(grid, 2) == """
+    Packed 5 entries into 5 bytes: 3 cells of 1 bit.
+    A cell's v is -4.01 plus its code times 4.01.
+    The reader was asked about every entry, and answered within 1.00.
+    Note: x had too many digits, and was rounded to units of 1.
+
+    x keeps 3 of 5 breakpoints
+      0 is an end of the range
+      2 is kept by 3 entries, and most of all by:
+        line 4, x=2: -4.00... would read 0.00, off by 4.00...
+        line 3, x=1: -2.00 would read 0.00, off by 2.00
+      4 is an end of the range
+
+    """
+}
+
+test "a reason is just what the reader gets wrong without the breakpoint" (
+  sample: Sample,
+  few: u8,
+) {
+  grid = sample.grid()
+  listed = Int(few) + 1
+  var draft = thinning.thin(grid)
+  for axis in 0..grid.axes.size {
+    kept = copy draft.kept(axis)
+    for k in 1..kept.size - 1 {
+      var thinner = copy draft, misses = List<Miss>()
+      thinner.keep(grid, axis, kept.filter(index => index != kept[k]))
+      table = thinner.table(grid)
+      for entry, value in grid.values {
+        answer = table.lookup(point_of(grid.axes, entry))
+        error = (2 * Int(answer) - value).abs()
+        if error > 2 * grid.tolerance { misses.push(Miss { entry, answer, error }) }
+      }
+
+      worst = misses.sorted_by(miss => -miss.error)
+      expect reason_to_keep(grid, edit draft, axis, k, listed)
+        == Reason { count: misses.size, worst: worst.first_items(listed) }
+    }
+  }
+}
+
+expect halves_text(Column { name: "v", places: 2 }, -1) == "-0.00..."
