@@ -6,6 +6,7 @@ import ./c_file { Header }
 import ./check
 import ./grid { Grid }
 import ./number { Number, Places }
+import ./question { Refusal }
 import ./report
 import ./sheet { Problem, Sheet }
 import ./thinning
@@ -22,6 +23,7 @@ data Options { command: Command }
 
 type Command =
   | pack(table: cli.FileOrDash, Pack)  // thin a table, write it with its reader as C, and report
+  | ask(header: cli.File, coordinates: List<Text>)  // ask a packed table, as in speed=900 heat=20
 
 data Pack {
   tolerance: Text,             // how far an answer may be from an entry, in the value's own unit
@@ -36,8 +38,8 @@ Pack is cli.Cli {
   tolerance as "-t --tolerance AMOUNT", out as "-o --out FILE", places as "--places NAME=N"
 }
 
-// A failure other than a Problem with the input, which exits with 2.
-type Failure = write_failed(Text)
+// Unlike an io.Error from reading, this exits with 3.
+data WriteFailed { message: Text }
 
 fn pack(input: Path?, options: Pack) {
   tolerance = read_tolerance(options.tolerance)
@@ -59,9 +61,9 @@ fn pack(input: Path?, options: Pack) {
     panic("the packed table failed its check, so it wasn't written")
   }
 
-  io.save(options.out.path(), text) catch e { fail Failure.write_failed("{e}") }
+  io.save(options.out.path(), text) catch e { fail WriteFailed { message: "{e}" } }
   io.with_stdout(add => report.write(grid, draft, options.entries, add)) catch e {
-    fail Failure.write_failed("the table was saved, but its report is incomplete: {e}")
+    fail WriteFailed { message: "the table was saved, but its report is incomplete: {e}" }
   }
 }
 
@@ -90,9 +92,19 @@ fn read_sheet(input: Path?) -> Sheet {
   sheet
 }
 
+fn ask(path: Path, coordinates: [Text]) {
+  // A header may have been through a tool that changes line endings.
+  header = Header.read(io.read_text(path).replace("\r\n", "\n"))
+    else fail Problem { message: "that isn't a header that thin wrote, or it has been edited" }
+
+  answer = question.answer(header.table, coordinates)
+  io.write_stdout("{answer}\n") catch e { fail WriteFailed { message: "{e}" } }
+}
+
 fn run(command: Command) {
   match command {
     :pack(table, options) => pack(table.path(), options)
+    :ask(header, coordinates) => ask(header.path(), coordinates)
   }
 }
 
@@ -104,9 +116,10 @@ fn main() -> u8 {
   options = cli.read<Options>("thin") catch e { return cli.report(e) }
   run(options.command) catch e {
     return match e {
+      Refusal(refusal) => report_error(1, refusal.message)
       Problem(problem) => report_error(2, problem.message)
       io.Error(reason) => report_error(2, "{reason}")
-      Failure(:write_failed(message)) => report_error(3, message)
+      WriteFailed(failure) => report_error(3, failure.message)
     }
   }
 

@@ -62,6 +62,7 @@ test "whatever fails, the header is the old one or the new one" with scenarios {
 table Concurrent | arguments: Str {
   fine           | "pack pump.csv -t 0.1 -o old.h"
   coarse         | "pack pump.csv -t 5 -o old.h"
+  ask            | "ask old.h speed=200 pressure=1.5"
 }
 
 test "two commands at once act as if one ran after the other" (
@@ -92,5 +93,17 @@ test "the report names the entries that kept each breakpoint" with scenarios {
 
     expect run_command("pack pump.csv -t 0.3 -o a.h --entries 1")
       == CommandResult { stdout: report }
+  })
+}
+
+test "a packed table answers inside its range, and refuses outside it" with scenarios {
+  with_tool(() => {
+    expect run_command("pack pump.csv -t 0.3 -o a.h --places pressure=2").exit_code == 0
+    expect run_command("ask a.h speed=100 pressure=1.75") == CommandResult { stdout: "8.557\n" }
+    expect run_command("ask a.h speed=401 pressure=1")
+      == refusal(1, "speed=401 is outside the table, which goes from 100 to 400")
+    expect run_command("ask a.h speed=100") == refusal(2, "expected speed=NUMBER pressure=NUMBER")
+    expect run_command("ask old.h speed=100")
+      == refusal(2, "that isn't a header that thin wrote, or it has been edited")
   })
 }

@@ -12,6 +12,7 @@ import re
 import shutil
 import subprocess
 import sys
+from decimal import Decimal
 from fractions import Fraction
 
 PROGRAM = os.environ["PROGRAM"]
@@ -60,7 +61,8 @@ def try_table(axes, value_at, tolerance):
 
     header = open("t.h").read()
     assert not re.search(r"\b(float|double)\b", header)
-    *units, answer_unit = map(Fraction, re.findall(r'" in units of (\S+)', header))
+    written_units = re.findall(r'" in units of (\S+)', header)
+    *units, answer_unit = map(Fraction, written_units)
 
     def question_for(point):
         return [round(Fraction(str(x)) / unit) for x, unit in zip(point, units)]
@@ -74,6 +76,12 @@ def try_table(axes, value_at, tolerance):
         outside = [lows[i] - 1, highs[i] + 1, -(2**31), 2**31 - 1]
         replies = ask_c([lows[:i] + [x] + lows[i + 1 :] for x in outside])
         assert replies == [(i + 1, UNTOUCHED)] * 4, replies
+
+    # Between the grid points too, the reader that the program checked is the same as the C one.
+    questions = [list(map(random.randint, lows, highs)) for _ in range(30)]
+    for question, (status, answer) in zip(questions, ask_c(questions)):
+        words = ["%s=%s" % (name, x * Decimal(unit)) for name, x, unit in zip(names, question, written_units)]
+        assert status == 0 and Fraction(run(PROGRAM, "ask", "t.h", *words)) == answer * answer_unit, words
 
 
 def pump(speed, pressure, heat):

@@ -1,0 +1,23 @@
+import ./helpers { grid_of }
+import ./thinning
+
+fn ask(question: Str) -> Text {
+  grid = grid_of("x y v; -2 0.5 0; -2 1.5 10; 2 0.5 40; 2 1.5 50", "0")
+  answer(thinning.thin(grid).table(grid), question.words().map(word => "{word}"))
+}
+
+test "coordinates come by name, in any order" {
+  expect ask("x=-2 y=0.5") == "0" and ask("y=1.50 x=2e0") == "50" and ask("x=-1 y=0.7") == "12"
+}
+
+test "a question outside the table is refused, however near or far" {
+  x = each("3", "-3", "2.0000000000000000000001", "-2.4", "1e300", "-1e300")
+  expect ask("x={x} y=1") fails Refusal { .. }
+  expect ask("x=0 y=0.49") fails Refusal { .. }
+}
+
+test "a question that the reader can't take isn't rounded" {
+  expect ask(
+    each("x=0.5 y=1", "x=0 y=1.01", "x=0 y=warm", "x=0", "x=0 x=0", "x=0 y=1 z=1", "0 1")
+  ) fails Problem { .. }
+}
