@@ -3,7 +3,7 @@
 // The reader in reader.c.in does what `packed.Table.lookup` does, step for step, so a change to
 // one needs the same change to the other.
 import ./axis { Axis, Breakpoints, Column }
-import ./number { Number, Units }
+import ./number { Places, Units }
 import ./packed { Bits, Scale, Table }
 
 const reader_template: [u8] = embed "reader.c.in"
@@ -147,8 +147,9 @@ pub fn Header.read(text: Str) -> Header? {
 fn read_column(line: Str) -> Column? {
   (_, some(quoted)) = line.cut('"') else return none
   (name, some(rest)) = quoted.cut_last('"') else return none
-  unit = try Number.read(try between(rest, "units of ", " "))
-  Column { name, places: unit.places_needed() }
+  unit = try between(rest, "units of ", " ")
+  places = if unit.starts_with("0.") { unit.size - 2 } else { 1 - unit.size }
+  Column { name, places: try Places.of(places) }
 }
 
 fn read_axes(code: Str, prefix: Str, columns: [Column]) -> List<Axis>? {

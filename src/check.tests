@@ -1,6 +1,7 @@
 import ./helpers { grid_of }
-import ./number { Units }
+import ./number { Places, Units }
 import ./packed { Scale }
+import ./thinning
 
 // The table is in hundredths, like the answers for a tolerance of 1.
 fn passes_with(original: Str, breakpoints: List<Units>, codes: [u32]) -> Bool {
@@ -33,3 +34,25 @@ test "a range that shrank or grew fails" {
 }
 
 expect not passes(grid_of("x v; 0 0", "1"), "")
+
+fn expect_refused_or_passes(text: Str, tolerance: Str, places: [(Text, Places)] = []) {
+  grid = grid_of(text, tolerance, places) catch _ { return }
+  table = thinning.thin(grid).table(grid)
+  expect passes(grid, Header { prefix: "t", tolerance: grid.tolerance, table }.text())
+}
+
+test "any table that's accepted is packed into one that passes" (
+  rows: List<(i32, Int)>,
+  exponents: (i8, i8),
+  tolerance: u32,
+) {
+  var text = "x v"
+  for (x, v) in rows { text.add(";{x}e{exponents.0} {v}e{exponents.1}") }
+  expect_refused_or_passes(text, "{tolerance}e{exponents.1}")
+}
+
+test "so is one with the most extreme units" {
+  expect_refused_or_passes("x v; 0 0; 1e-999 1e-999", "1e-999")
+  expect_refused_or_passes("x v; 0 0; 123456789012345678e999 123456789012345678e999", "1e999")
+  expect_refused_or_passes("x v; 0 0", "0", [("x", each(-1100, 1100))])
+}
