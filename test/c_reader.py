@@ -7,6 +7,7 @@ with the program.
 import itertools
 import math
 import os
+import platform
 import random
 import re
 import shutil
@@ -37,6 +38,11 @@ int main(void) {
   }
 }
 """ % UNTOUCHED
+
+BARE = """
+#include "t.h"
+int ask(const int32_t *at, int32_t *answer) { return t_lookup(at, answer); }
+"""
 
 
 def run(*command, text=""):
@@ -98,6 +104,11 @@ def main():
     pump_axes = [range(500, 3601, 100), [i * 0.1 for i in range(41)], range(-20, 91, 10)]
     for tolerance in ["2", "0.05", "0.0001"]:
         try_table(pump_axes, pump, tolerance)
+
+    # The compiler refuses any floating point here, and there's no C library to lean on.
+    if platform.machine() in ["x86_64", "aarch64"]:
+        open("bare.c", "w").write(BARE)
+        run("cc", *STRICT, "-ffreestanding", "-mgeneral-regs-only", "-nostdlib", "-shared", "-Wl,-z,defs", "bare.c")
 
     try_table([range(2000)], lambda x: math.sin(x / 100), "1e-3")
     try_table([range(200), [7]], lambda x, _: abs(x - 77) * 0.25, "0")

@@ -1,0 +1,24 @@
+#!/bin/sh
+# Packs a table of eight million entries, and one with a million on a single axis.
+set -eu
+
+awk 'BEGIN {
+  print "x,y,z,v"
+  for (x = 0; x < 200; x++) for (y = 0; y < 200; y++) for (z = 0; z < 200; z++)
+    printf "%d,%d,%d,%d\n", x, y, z, x * x + y * y + z * z
+}' | "$PROGRAM" pack - -t 100 -o bowl.h > report
+
+# An equal share of the tolerance allows strides of 11, which is 20 breakpoints on each axis.
+grep -q '^Packed 8,000,000 entries' report
+awk '/ keeps / { axes++; if ($3 > 21) too_many = 1 } END { exit too_many || axes != 3 }' report
+answer=$("$PROGRAM" ask bowl.h x=37 y=101 z=198)
+[ "$answer" -ge 50674 ]
+[ "$answer" -le 50874 ]
+
+# Removing these one at a time would take half a million million steps.
+awk 'BEGIN { print "x v"; for (x = 0; x < 1000000; x++) print x, (x < 123456 ? x : 123456) }' > ramp.txt
+"$PROGRAM" pack ramp.txt -t 0 -o ramp.h > report
+grep -q '^x keeps 3 of' report
+
+# Without the corner, only the ends would be right, and the last four before the end, by rounding.
+grep -q '^  123456 is kept by 999,994 entries' report
