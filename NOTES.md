@@ -7,6 +7,7 @@ SPEC.md leaves these open. Each has the answer that the program takes today.
 - **Is the tolerance absolute or relative?** Absolute, in the value's own unit. An answer that is off by exactly the tolerance is within it.
 - **What does the controller run?** C99, with 32-bit questions and answers. So every number is held to nine digits.
 - **What if a coordinate has more digits than that,** as 0.30000000000000004 does? It is rounded, the report says so, and the tolerance holds at the rounded point. Values are never rounded before they are compared.
+- **Which comes first, fewer breakpoints or narrower integers?** They spend the same tolerance. It thins the table at up to six widths, narrows the survivors of each, and keeps the fewest bytes. So a breakpoint can stay that wider integers would have let go.
 
 ## Rules that must always hold
 1. At every point of my original table, the packed table's reader answers within my tolerance.
@@ -15,3 +16,17 @@ SPEC.md leaves these open. Each has the answer that the program takes today.
 4. No breakpoint stays without a reason: the entries that the report names really would be out of tolerance without it.
 5. The reader on my controller uses only integers, and gives the answers that the command checked.
 6. A table with a gap, a repeat or a bad number is refused, and a run that fails never damages a file of mine.
+
+## Other rules
+- The search is greedy. No one breakpoint can be removed from the result, but a smaller table may exist.
+- A survivor keeps its own value, rounded to the scale. It is never moved to fit its neighbors, so noise near the size of the tolerance keeps most breakpoints.
+- Between original grid points the reader interpolates, and nothing is promised about its error there.
+- By default an axis counts in ones, or in the fewest decimal places that its coordinates need. The answer's unit makes the tolerance a whole number of at least 100. Both are made coarser if nine digits require it.
+- A tolerance that isn't a whole number of the answer's units is rounded down, and the report gives the one that was used. If it comes to 0 and a value has finer digits, the table is refused.
+- `--places` is refused if it would move a coordinate, or need more than nine digits.
+- `ask` never rounds a coordinate. One that's inside the range but finer than the reader's unit is a bad input.
+- `ask` refuses a header whose reader or layout was edited, apart from its line endings. There is no checksum, so it answers from edited cells, as the C would.
+- In the report, `...` after a number stands for digits beyond the answer's unit. Entries with the same error are in grid order.
+- The names in the header come from its file's name: `Pump 7.h` has `pump_7_lookup`.
+- `--out` replaces an existing file, but is refused if it's the named input.
+- Numbers may have an exponent with E or Fortran's D. A table may have up to 2^30 entries, which is what the reader's 32-bit counts allow.
