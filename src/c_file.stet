@@ -168,7 +168,7 @@ fn read_axes(code: Str, prefix: Str, columns: [Column]) -> List<Axis>? {
 }
 
 fn read_scale(code: Str, upper: Str) -> Scale? {
-  base = try Units.of(try integer_between(code, "#define {upper}_BASE (", ")"))
+  base = try i32.of(try integer_between(code, "#define {upper}_BASE (", ")"))
   step = try i32.of(try integer_between(code, "#define {upper}_STEP ", "\n"))
   bits = try Bits.of(try integer_between(code, "#define {upper}_BITS ", "\n"))
   if packed.is_scale(base, step, bits) { Scale { base, step, bits } } else { none }

@@ -128,7 +128,7 @@ fn Draft.walk(
   ruler = @rulers[axis]
   first = outer * grid.axes[axis].breakpoints.size + ruler.kept[0]
   if axis + 1 == @rulers.size {
-    base = @scale.base
+    base = Int(@scale.base)
     for i, spot in ruler.spots {
       height = mix(heights[spot.low], heights[spot.high], spot.fraction)
       if not test(first + i, i32(base + height)) { return false }

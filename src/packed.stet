@@ -3,15 +3,14 @@
 // A cell holds a code of `bits` bits, which stands for the value base + code × step. The cells
 // are in order with the last axis changing fastest, and are packed lowest bit first.
 import ./axis { Axis, Column, Position, mix }
-import ./number { Units }
 
 pub type Bits = Int where 1 <= it <= 31
 
-pub data Scale { base: Units, step: i32, bits: Bits } where is_scale(base, step, bits)
+pub data Scale { base: i32, step: i32, bits: Bits } where is_scale(base, step, bits)
 
 // Every code has to stand for a value that fits in 32 bits.
-pub fn is_scale(base: Units, step: i32, bits: Bits) -> Bool {
-  step >= 1 and base + ((1 << bits) - 1) * Int(step) <= Int(i32.max_value())
+pub fn is_scale(base: i32, step: i32, bits: Bits) -> Bool {
+  step >= 1 and Int(base) + ((1 << bits) - 1) * Int(step) <= Int(i32.max_value())
 }
 
 pub data Table { axes: List<Axis>, value: Column, scale: Scale, cells: List<u8> }
@@ -70,7 +69,7 @@ pub fn Table.lookup(self, question: [Int]) -> i32 fails OutOfRange {
     positions.push(position)
   }
 
-  i32(@scale.base + @blend(positions, cell, 1))
+  i32(Int(@scale.base) + @blend(positions, cell, 1))
 }
 
 // Returns a height above the base, interpolated from `cell` along the first axes, one for each

@@ -1,3 +1,5 @@
+import ./number { Units }
+
 fn table_of(breakpoints: [List<Units>], scale: Scale, codes: [u32]) -> Table {
   column = Column { name: "x", places: 0 }
   axes = breakpoints.map(each_axis => Axis { column, breakpoints: each_axis })
@@ -42,7 +44,7 @@ test "an axis with one breakpoint answers only there" {
 
 test "the widest table doesn't overflow" {
   limit = number.max_units
-  scale = Scale { base: -limit, step: 1, bits: 31 }
+  scale = Scale { base: i32(-limit), step: 1, bits: 31 }
   table = table_of([[-limit, limit]], scale, [0, u32(2 * limit)])
   expect table.lookup([-limit]) == i32(-limit) and table.lookup([limit]) == i32(limit)
   expect table.lookup([0]) == 0

@@ -31,7 +31,10 @@ pub fn Spread.scale(self, bits: Bits) -> Scale {
   require bits <= @exact_bits()
 
   step = if bits == @exact_bits() { @divisor } else { (@high - @low).ceil_div((1 << bits) - 1) }
-  Scale { base: @low, step: i32(step), bits }
+
+  // Spare codes go above the highest value, except for any that wouldn't fit in 32 bits there.
+  excess = max(@low + ((1 << bits) - 1) * step - Int(i32.max_value()), 0)
+  Scale { base: i32(@low - excess.round_up(step)), step: i32(step), bits }
 }
 
 // Returns the most that a value can be from its code's, in halves.

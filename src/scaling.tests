@@ -30,3 +30,8 @@ test "the widest spreads fit in 32 bits" {
   low: Halves = each(-top, -top + 3, top - i32((1 << 31) - 2) - 4, 0)
   expect_every_scale_covers([low, low + 2, top])
 }
+
+test "a wide spread with a common step leaves room for its spare codes" {
+  expect_every_scale_covers([1871612354, -1999437417, 14])
+  expect_every_scale_covers([-2_000_000_000, each(0, 1_000_000_000, -1_999_999_996), 2_000_000_000])
+}

@@ -10,7 +10,7 @@ import ./number
 import ./packed { Bits }
 import ./scaling { Spread }
 
-// Each bit halves the scale's rounding. After this many, another costs more than it frees.
+// Each bit halves the scale's rounding. After this many, another seldom frees as much as it costs.
 const widths_to_try = 6
 
 // Returns a draft that's within the tolerance, and wouldn't be with any one breakpoint fewer, or

@@ -116,6 +116,9 @@ def main():
     try_table([[5]], lambda _: -3, "0")
     try_table([[1e12, 2e12, 4e12], [1e-20, 3e-20]], lambda x, y: x * y, "1e-10")
 
+    # A step so large that the scale's base has to be below the lowest value.
+    try_table([range(40)], lambda _: random.choice([-999999999, 0, 999999999]), "0")
+
     # Cells of many widths, on the widest axis that there can be.
     widest = [-999999999, -5, 0, 1, 77, 4000, 999999998, 999999999]
     for size in [1, 100, 10**4, 10**6, 10**8, 999999999]:
