@@ -1,5 +1,6 @@
 // Decimal numbers as they're written, and the integers that stand for them on the controller.
 // Nothing here goes through a float, so a tolerance of 0.1 is exactly a tenth.
+must not panic
 
 pub const max_units = 1_000_000_000
 const max_exponent = 999  // This is well past what any float can print.
@@ -23,6 +24,47 @@ type Exponent = Int where -max_exponent <= it <= max_exponent
 pub type Number { digits: Digits, exponent: Exponent }
 
 pub Number is Equal
+
+// Counted in a unit with these places, the number is exactly numerator / denominator. The pow10 of
+// a negative number is 1.
+pub spec fn Number.numerator(self, places: Int) -> Int { @digits * pow10(@exponent + places) }
+pub spec fn Number.denominator(self, places: Int) -> Int { pow10(-(@exponent + places)) }
+
+// The whole numbers of units on either side. They're equal if the number is a whole one itself.
+pub spec fn Number.floor(self, places: Int) -> Int {
+  opaque
+  @numerator(places).floor_div(@denominator(places))
+}
+
+pub spec fn Number.ceiling(self, places: Int) -> Int {
+  opaque
+
+  claim @floor(places) <= result <= @floor(places) + 1
+
+  @numerator(places).ceil_div(@denominator(places))
+}
+
+pub spec fn Number.fits(self, places: Int) -> Bool {
+  -max_units <= @floor(places) and @ceiling(places) <= max_units
+}
+
+// The nearest whole number of units, and of two that are as near, the even one.
+pub spec fn Number.rounded(self, places: Int) -> Int {
+  opaque
+
+  claim @floor(places) <= result <= @ceiling(places)
+
+  low = @floor(places)
+  past_middle = 2 * @numerator(places) - (2 * low + 1) * @denominator(places)
+  if past_middle < 0 or (past_middle == 0 and low % 2 == 0) { low } else { low + 1 }
+}
+
+// Whether an answer in these units is within the tolerance of the number, as exact fractions.
+pub spec fn Number.is_within(self, tolerance: Number, answer: Int, places: Int) -> Bool {
+  opaque
+  error = (answer * @denominator(places) - @numerator(places)).abs()
+  error * tolerance.denominator(places) <= tolerance.numerator(places) * @denominator(places)
+}
 
 const powers_of_ten: List<Int> = List.filled_by(max_digits + 1, n => Int(10).pow(n))
 
@@ -76,6 +118,11 @@ pub fn Number.places_needed(self) -> Places { -@exponent }
 
 // Returns the most places at which the number has no more than nine digits. Zero has no such limit.
 pub fn Number.places_allowed(self) -> Places? {
+  claim (result is none) == (@sign() == 0)
+  claim every places: Places {
+    if places <= (result else places) { @fits(places) }
+  }
+
   if @digits == 0 { return none }
   size = @digits.abs()
   9 - @exponent - powers_of_ten.partition_point(power => power <= size)
@@ -83,6 +130,16 @@ pub fn Number.places_allowed(self) -> Places? {
 
 // Returns none if the result has more than nine digits.
 pub fn Number.units(self, places: Places, rounding: Round) -> Units? {
+  claim if @fits(places) { result is not none }
+  claim if result is some(units) {
+    match rounding {
+      :floor => units == @floor(places)
+      :ceiling => units == @ceiling(places)
+      :half_even => units == @rounded(places)
+      else => true
+    }
+  }
+
   shift = @exponent + places
   if @digits == 0 { return 0 }
   if shift > max_digits { return none }
@@ -96,6 +153,9 @@ pub fn Number.units(self, places: Places, rounding: Round) -> Units? {
 }
 
 pub fn Number.halves(self, places: Places) -> Halves? {
+  claim (result is not none) == @fits(places)
+  claim if result is some(halves) { halves == @floor(places) + @ceiling(places) }
+
   i32((try @units(places, :floor)) + (try @units(places, :ceiling)))
 }
 
@@ -116,8 +176,30 @@ pub proof fn halves_are_exact(
     == ((answer - tolerance) * divisor <= digits <= (answer + tolerance) * divisor)
 }
 
+// So an answer that passes in halves is within the tolerance, which was only ever rounded down.
+pub proof fn passing_in_halves_is_enough(
+  value: Number,
+  tolerance: Number,
+  answer: Int,
+  places: Int,
+) {
+  require (2 * answer - value.floor(places) - value.ceiling(places)).abs()
+    <= 2 * tolerance.floor(places)
+  claim value.is_within(tolerance, answer, places)
+
+  whole = tolerance.floor(places)
+  divisor = value.denominator(places)
+  error = (answer * divisor - value.numerator(places)).abs()
+  prove error <= whole * divisor
+  prove whole * tolerance.denominator(places) <= tolerance.numerator(places)
+  prove error * tolerance.denominator(places) <= whole * divisor * tolerance.denominator(places)
+  prove whole * divisor * tolerance.denominator(places) <= tolerance.numerator(places) * divisor
+}
+
 // Writes a count of units as a decimal, with all of its places.
 pub fn units_text(units: Int, places: Places) -> Text {
+  require units > Int.min_value()
+
   sign = if units < 0 { "-" } else { "" }
   if places <= 0 {
     return if units == 0 { "0" } else { "{units}{"0".repeat(-places)}" }
