@@ -1,10 +1,16 @@
 // An axis of a table, and the arithmetic for interpolating along it.
+must not panic
+
 import ./number { Places, Units }
 
 // What a column of the table measures, and the unit that its integers count.
 pub data Column { name: Text, places: Places }
 
-pub fn Column.text(self, units: Int) -> Text { number.units_text(units, @places) }
+pub fn Column.text(self, units: Int) -> Text {
+  require units > Int.min_value()
+
+  number.units_text(units, @places)
+}
 
 pub data Axis { column: Column, breakpoints: Breakpoints }
 
@@ -12,6 +18,36 @@ pub type Breakpoints = List<Units> where it.size > 0, every i in 1..it.size { it
 
 pub fn Axis.first(self) -> Units { @breakpoints[0] }
 pub fn Axis.last(self) -> Units { @breakpoints[@breakpoints.size - 1] }
+
+pub spec fn Axis.covers(self, coordinate: Int) -> Bool {
+  @breakpoints[0] <= coordinate <= @breakpoints[@breakpoints.size - 1]
+}
+
+// The index of the last breakpoint that isn't past the coordinate.
+pub spec fn Axis.index_at(self, coordinate: Int) -> Int {
+  opaque
+
+  claim 0 <= result < @breakpoints.size
+  claim result == 0 or @breakpoints[result] <= coordinate
+  claim result + 1 == @breakpoints.size or coordinate < @breakpoints[result + 1]
+
+  @breakpoints.find_last_where(breakpoint => breakpoint <= coordinate) else 0
+}
+
+pub proof fn breakpoints_rise(axis: Axis, low: Int, high: Int) {
+  require 0 <= low <= high < axis.breakpoints.size
+  claim low == high or axis.breakpoints[low] < axis.breakpoints[high]
+}
+
+pub proof fn only_one_index(axis: Axis, index: Int, coordinate: Int) {
+  require 0 <= index < axis.breakpoints.size, axis.breakpoints[index] <= coordinate
+  require index + 1 == axis.breakpoints.size or coordinate < axis.breakpoints[index + 1]
+  claim axis.index_at(coordinate) == index
+
+  found = axis.index_at(coordinate)
+  if found < index { breakpoints_rise(axis, found + 1, index) }
+  if found > index { breakpoints_rise(axis, index + 1, found) }
+}
 
 // How far a coordinate is from one breakpoint to the next, in 31 bits.
 const fraction_bits = 31
@@ -69,11 +105,55 @@ pub const max_points = 1 << 30
 
 // Returns the number of grid points, or none if that's more than a reader can count.
 pub fn point_count(axes: [Axis]) -> Size? {
+  claim (result is not none) == (points(axes, axes.size) <= max_points)
+  claim if result is some(count) { count == points(axes, axes.size) }
+
   var count = 1
-  for axis in axes {
+  for i, axis in axes {
+    invariant count == points(axes, i) and count <= max_points
+
+    proof points_grow(axes, i + 1, axes.size)
     count = try count.checked_mul(axis.breakpoints.size)
     if count > max_points { return none }
   }
 
   count
+}
+
+// The number of grid points on the first `count` axes.
+pub spec fn points(axes: [Axis], count: Int) -> Int {
+  require 0 <= count <= axes.size
+  claim result >= 1
+
+  if count == 0 { 1 } else { points(axes, count - 1) * axes[count - 1].breakpoints.size }
+}
+
+pub proof fn points_grow(axes: [Axis], fewer: Int, more: Int) {
+  require 0 <= fewer <= more <= axes.size
+  claim points(axes, fewer) <= points(axes, more)
+}
+
+pub spec fn is_grid_point(axes: [Axis], point: [Int]) -> Bool {
+  point.size == axes.size
+    and every i, axis in axes { axis.breakpoints[axis.index_at(point[i])] == point[i] }
+}
+
+// Numbers the grid points on the first `count` axes, with the last of those changing fastest. A
+// point between breakpoints gets the number of the grid point below it.
+pub spec fn entry_at(axes: [Axis], point: [Int], count: Int) -> Int {
+  require 0 <= count <= axes.size, point.size == axes.size
+  claim 0 <= result < points(axes, count)
+
+  if count == 0 { return 0 }
+  axis = axes[count - 1]
+  entry_at(axes, point, count - 1) * axis.breakpoints.size + axis.index_at(point[count - 1])
+}
+
+// No two grid points have the same number.
+pub proof fn entries_differ(axes: [Axis], a: [Int], b: [Int], count: Int) {
+  require 0 <= count <= axes.size, is_grid_point(axes, a), is_grid_point(axes, b)
+  require entry_at(axes, a, count) == entry_at(axes, b, count)
+  claim every i in 0..count { a[i] == b[i] }
+
+  if count > 0 { entries_differ(axes, a, b, count - 1) }
 }

@@ -1,5 +1,5 @@
 // The original table, with its entries in order and its numbers in the reader's integer units.
-import ./axis { Axis, Breakpoints, Column }
+import ./axis { Axis, Breakpoints, Column, entry_at, is_grid_point, points }
 import ./number { Halves, Number, Places, Units }
 import ./sheet { Problem, Sheet }
 
@@ -160,13 +160,56 @@ fn rows_in_order(sheet: Sheet, axes: [Axis], ranks: [List<Size>], rounded_axes: 
 
 // Returns an entry's coordinates.
 pub fn point_of(axes: [Axis], entry: Size) -> List<Int> {
+  // It's the grid point that has this number, so each entry has its own.
+  claim result.size == axes.size
+  claim if entry < points(axes, axes.size) {
+    is_grid_point(axes, result) and entry_at(axes, result, axes.size) == entry
+  }
+
   var point = List.filled(axes.size, 0), rest = entry
   for i, axis in reverse axes {
+    invariant point.size == axes.size and rest == leading_entry(axes, entry, i)
+    invariant every j in i..axes.size {
+      point[j] == axes[j].breakpoints[leading_entry(axes, entry, j + 1) % axes[j].breakpoints.size]
+    }
+
     point[i] = axis.breakpoints[rest % axis.breakpoints.size]
     rest /= axis.breakpoints.size
   }
 
+  proof if entry < points(axes, axes.size) { digits_add_up(axes, entry, point, axes.size) }
   point
+}
+
+// An entry's number on the first `count` axes alone.
+spec fn leading_entry(axes: [Axis], entry: Int, count: Int) -> Int {
+  require 0 <= count <= axes.size, entry >= 0
+  decreases axes.size - count
+  claim result >= 0
+  claim if entry < points(axes, axes.size) { result < points(axes, count) }
+
+  if count == axes.size { return entry }
+  leading_entry(axes, entry, count + 1) / axes[count].breakpoints.size
+}
+
+proof fn digits_add_up(axes: [Axis], entry: Int, point: [Int], count: Int) {
+  require 0 <= count <= axes.size, 0 <= entry < points(axes, axes.size), point.size == axes.size
+  require every j, axis in axes {
+    point[j] == axis.breakpoints[leading_entry(axes, entry, j + 1) % axis.breakpoints.size]
+  }
+
+  claim entry_at(axes, point, count) == leading_entry(axes, entry, count)
+  claim every j in 0..count { axes[j].breakpoints[axes[j].index_at(point[j])] == point[j] }
+
+  if count > 0 {
+    digits_add_up(axes, entry, point, count - 1)
+    last = axes[count - 1]
+    axis.only_one_index(
+      last,
+      leading_entry(axes, entry, count) % last.breakpoints.size,
+      point[count - 1],
+    )
+  }
 }
 
 pub fn point_text(axes: [Axis], entry: Size) -> Text {
