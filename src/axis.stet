@@ -34,6 +34,32 @@ pub spec fn Axis.index_at(self, coordinate: Int) -> Int {
   @breakpoints.find_last_where(breakpoint => breakpoint <= coordinate) else 0
 }
 
+// The breakpoints on either side of a coordinate. If it's on one, they're both that one.
+pub spec fn Axis.below(self, coordinate: Int) -> Int {
+  require @covers(coordinate)
+  claim @covers(result) and @index_at(result) == @index_at(coordinate) by {
+    only_one_index(self, @index_at(coordinate), @breakpoints[@index_at(coordinate)])
+    breakpoints_rise(self, 0, @index_at(coordinate))
+  }
+
+  @breakpoints[@index_at(coordinate)]
+}
+
+pub spec fn Axis.above(self, coordinate: Int) -> Int {
+  require @covers(coordinate)
+  claim @covers(result) by {
+    if @below(coordinate) != coordinate {
+      breakpoints_rise(self, @index_at(coordinate) + 1, @breakpoints.size - 1)
+    }
+  }
+
+  if @below(coordinate) == coordinate {
+    coordinate
+  } else {
+    @breakpoints[@index_at(coordinate) + 1]
+  }
+}
+
 pub proof fn breakpoints_rise(axis: Axis, low: Int, high: Int) {
   require 0 <= low <= high < axis.breakpoints.size
   claim low == high or axis.breakpoints[low] < axis.breakpoints[high]
@@ -51,12 +77,13 @@ pub proof fn only_one_index(axis: Axis, index: Int, coordinate: Int) {
 
 // How far a coordinate is from one breakpoint to the next, in 31 bits.
 const fraction_bits = 31
-const whole = 1 << fraction_bits
+pub const whole = 1 << fraction_bits
 pub type Fraction = u32 where it < whole
 
 pub fn fraction_between(low: Units, high: Units, coordinate: Units) -> Fraction {
   require low <= coordinate < high
   claim (result == 0) == (coordinate == low)
+  claim result == (coordinate - low) * whole / (high - low)
 
   u32((coordinate - low) * whole / (high - low))
 }
@@ -65,6 +92,8 @@ pub fn fraction_between(low: Units, high: Units, coordinate: Units) -> Fraction 
 pub inline fn mix(low: u32, high: u32, fraction: Fraction) -> u32 {
   claim min(low, high) <= result <= max(low, high)
   claim if fraction == 0 { result == low }
+  claim 2 * (Int(result) * whole - Int(low) * (whole - fraction) - Int(high) * fraction).abs()
+    <= whole
 
   u32((u64(low) * (whole - fraction) + u64(high) * fraction + whole / 2) >> fraction_bits)
 }
@@ -72,8 +101,23 @@ pub inline fn mix(low: u32, high: u32, fraction: Fraction) -> u32 {
 // A place on an axis: a breakpoint's index, and the fraction of the way from it to the next.
 pub data Position { index: Size, fraction: Fraction }
 
+pub spec fn Axis.is_at(self, position: Position, coordinate: Int) -> Bool {
+  index = @index_at(coordinate)
+  low = @breakpoints[index]
+  @covers(coordinate)
+    and position.index == index
+    and if coordinate == low {
+      position.fraction == 0
+    } else {
+      position.fraction > 0
+        and position.fraction == (coordinate - low) * whole / (@breakpoints[index + 1] - low)
+    }
+}
+
 pub fn Axis.locate(self, coordinate: Units) -> Position {
   require @first() <= coordinate <= @last()
+
+  claim @is_at(result, coordinate)
 
   // The coordinate is on the breakpoint, or else before the next one.
   claim result.index < @breakpoints.size
@@ -93,6 +137,7 @@ pub fn Axis.locate(self, coordinate: Units) -> Position {
     if @breakpoints[middle] <= coordinate { low = middle } else { high = middle }
   }
 
+  proof only_one_index(self, low, coordinate)
   if @breakpoints[low] == coordinate { return Position { index: low, fraction: 0 } }
   Position {
     index: low,
