@@ -24,7 +24,7 @@ SPEC.md leaves these open. Each has the answer that the program takes today.
 - By default an axis counts in ones, or in the fewest decimal places that its coordinates need. The answer's unit makes the tolerance a whole number of at least 100. Both are made coarser if nine digits require it.
 - A tolerance that isn't a whole number of the answer's units is rounded down, and the report gives the one that was used. If it comes to 0 and a value has finer digits, the table is refused.
 - `--places` is refused if it would move a coordinate, or need more than nine digits.
-- `ask` never rounds a coordinate. One that's inside the range but finer than the reader's unit is a bad input.
+- `ask` never rounds a coordinate. One that's inside the range but finer than the reader's unit is a bad input, unless another coordinate is out of range, which is said first. A missing or unreadable coordinate comes before both.
 - `ask` refuses a header whose reader or layout was edited, apart from its line endings. There is no checksum, so it answers from edited cells, as the C would.
 - In the report, `...` after a number stands for digits beyond the answer's unit. Entries with the same error are in grid order.
 - The names in the header come from its file's name: `Pump 7.h` has `pump_7_lookup`.

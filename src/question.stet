@@ -1,4 +1,6 @@
 // Questions from the terminal, such as `speed=1500 pressure=2.5`.
+must only panic explicitly
+
 import ./axis { Axis }
 import ./number { Number }
 import ./packed { Table }
@@ -7,15 +9,84 @@ import ./sheet { Problem }
 // The question is outside the table's range.
 pub data Refusal { message: Text }
 
+spec fn number_on(axis: Axis, words: [Text]) -> Number? {
+  Number.read(try coordinate_on(axis, words))
+}
+
+// Whether the words give a number for each axis, and nothing else.
+spec fn is_well_formed(table: Table, words: [Text]) -> Bool {
+  words.size == table.axes.size and every axis in table.axes { number_on(axis, words) is not none }
+}
+
+spec fn is_outside(axis: Axis, words: [Text]) -> Bool {
+  number_on(axis, words) is some(number) and is_beyond(axis, number)
+}
+
+// Whether a number is beyond either end of the axis, as exact fractions.
+spec fn is_beyond(axis: Axis, number: Number) -> Bool {
+  opaque
+  places = axis.column.places
+  number.numerator(places) < axis.first() * number.denominator(places)
+    or number.numerator(places) > axis.last() * number.denominator(places)
+}
+
+// The number for this axis in the reader's units, if it's a whole number of them.
+spec fn units_on(axis: Axis, words: [Text]) -> Int? {
+  number = try number_on(axis, words)
+  places = axis.column.places
+  if number.floor(places) == number.ceiling(places) { number.floor(places) } else { none }
+}
+
 pub fn answer(table: Table, words: [Text]) -> Text fails Problem | Refusal {
+  // A question is refused as out of range just when it is, by however little.
+  claim (fails Refusal)
+    == (is_well_formed(table, words) and any axis in table.axes { is_outside(axis, words) })
+
+  // Every other one is answered, unless it's finer than the reader's units.
+  claim succeeds
+    == (is_well_formed(table, words) and every axis in table.axes {
+      not is_outside(axis, words) and units_on(axis, words) is not none
+    })
+
+  // The answer is the reader's, for just the point that was asked about.
+  claim if succeeds {
+    any Table.lookup(asked, question) returned units {
+      asked == table
+        and result == table.value.text(units)
+        and every i, axis in table.axes { question.get(i) == units_on(axis, words) }
+    }
+  }
+
   if words.size != table.axes.size { fail wrong_form(table) }
   written = table.axes.map(axis => coordinate_on(axis, words) else fail wrong_form(table))
-  question = List.filled_by(written.size, i => whole_units(table.axes[i], written[i]))
-  units = table.lookup(question) catch e { fail refusal(table.axes[e.axis], written[e.axis]) }
+  numbers = List.filled_by(written.size, i => Number.read(written[i])
+    else fail Problem { message: "{table.axes[i].column.name} isn't a number: \"{written[i]}\"" })
+
+  prove every i, axis in table.axes { number_on(axis, words) == numbers[i] }
+
+  // Finer units wouldn't help a question that's out of range on another axis, so this comes first.
+  for i, axis in table.axes {
+    invariant every j in 0..i { is_in_range(table.axes[j], numbers[j]) }
+
+    if not is_in_range(axis, numbers[i]) { fail refusal(axis, written[i]) }
+  }
+
+  prove every axis in table.axes { not is_outside(axis, words) }
+
+  question = List.filled_by(
+    numbers.size,
+    i => whole_units(table.axes[i], numbers[i]) else fail too_fine(table.axes[i], written[i]),
+  )
+  prove every i, axis in table.axes { question.get(i) == units_on(axis, words) }
+  prove every i, axis in table.axes { question[i] == numbers[i].floor(axis.column.places) }
+  prove every i, axis in table.axes { axis.covers(question[i]) }
+  units = table.lookup(question) catch _ { never }
   table.value.text(units)
 }
 
 fn coordinate_on(axis: Axis, words: [Text]) -> Str? {
+  claim if result is some(text) { words.any(word => word == axis.column.name + "=" + text) }
+
   for word in words {
     (name, coordinate) = word.cut_last('=')
     if name == axis.column.name { return coordinate }
@@ -24,17 +95,33 @@ fn coordinate_on(axis: Axis, words: [Text]) -> Str? {
   none
 }
 
-// A coordinate is never rounded, since that could bring it into the range, or answer another
-// question.
-fn whole_units(axis: Axis, text: Str) -> Int fails Problem | Refusal {
+fn is_in_range(axis: Axis, coordinate: Number) -> Bool {
+  claim result == not is_beyond(axis, coordinate)
+  claim if result {
+    axis.covers(coordinate.floor(axis.column.places)) and coordinate.fits(axis.column.places)
+  }
+
+  low = coordinate.units(axis.column.places, :floor) else return false
+  high = coordinate.units(axis.column.places, :ceiling) else return false
+  axis.first() <= low and high <= axis.last()
+}
+
+// A coordinate is never rounded, since that would answer another question.
+fn whole_units(axis: Axis, coordinate: Number) -> Int? {
+  spec places = axis.column.places
+  claim if coordinate.fits(places) {
+    (result is not none) == (coordinate.floor(places) == coordinate.ceiling(places))
+  }
+
+  claim if result is some(units) { units == coordinate.floor(places) }
+
+  low = try coordinate.units(axis.column.places, :floor)
+  if coordinate.units(axis.column.places, :ceiling) == low { low } else { none }
+}
+
+fn too_fine(axis: Axis, text: Str) -> Problem {
   column = axis.column
-  coordinate = Number.read(text)
-    else fail Problem { message: "{column.name} isn't a number: \"{text}\"" }
-  low = coordinate.units(column.places, :floor) else fail refusal(axis, text)
-  high = coordinate.units(column.places, :ceiling) else fail refusal(axis, text)
-  if low == high { return low }
-  if low < axis.first() or high > axis.last() { fail refusal(axis, text) }
-  fail Problem {
+  Problem {
     message: "the reader takes {column.name} in units of {column.text(1)}, so it can't be asked about {text}. For finer units, pack with --places",
   }
 }

@@ -21,3 +21,13 @@ test "a question that the reader can't take isn't rounded" {
     each("x=0.5 y=1", "x=0 y=1.01", "x=0 y=warm", "x=0", "x=0 x=0", "x=0 y=1 z=1", "0 1")
   ) fails Problem { .. }
 }
+
+test "a question outside on one axis is refused, even if it's too fine on another" {
+  expect ask(each("x=3 y=1.01", "x=0.5 y=9", "x=0.5 y=1.51")) fails Refusal { .. }
+}
+
+test "the refusal names the first axis that's out of range" {
+  expect ask("y=1.51 x=3") fails Refusal {
+    message: "x=3 is outside the table, which goes from -2 to 2",
+  }
+}
