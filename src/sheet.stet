@@ -1,5 +1,7 @@
 // The input as it's written: a line of column names, and then a line for each entry, with its
 // coordinates first and its value last.
+must only panic explicitly
+
 import csv
 import ./axis
 import ./number { Number }
@@ -18,12 +20,77 @@ pub type Sheet {
   index_of: List<Map<Number, u32>> = [],
   has_commas: Bool = false,
   line: Size = 0,
+  row: List<Number> = [],  // The numbers of the line that's being read.
+}
+  claim @names.size != 1 and @coordinates.size == max(@names.size - 1, 0)
+  claim @values.size <= axis.max_points and @lines.size == @values.size
+  claim if @names.is_empty() { @values.is_empty() }
+  claim @indexes.size == @values.size * @coordinates.size and @index_of.size == @coordinates.size
+  claim every i, known in @coordinates {
+    known.size <= @values.size and is_index_of(@index_of[i], known)
+  }
+  claim every row in 0..@values.size {
+    every i, known in @coordinates { @indexes[slot(row, i, @coordinates.size)] < known.size }
+  }
+
+// Where an entry's index on axis i is kept.
+pub spec fn slot(row: Int, i: Int, axes: Int) -> Int {
+  opaque
+  row * axes + i
+}
+
+pub proof fn slots_are_in_order(row: Int, i: Int, axes: Int, rows: Int) {
+  require 0 <= row < rows, 0 <= i < axes
+  claim 0 <= slot(row, i, axes) < rows * axes
+}
+
+spec fn is_index_of(index_of: Map<Number, u32>, known: [Number]) -> Bool {
+  every number, index in index_of { known.get(index) == number }
+}
+
+// The number that an entry has in a column.
+pub spec fn Sheet.number(self, row: Int, column: Int) -> Number {
+  require 0 <= row < @values.size, 0 <= column < @names.size
+
+  if column == @coordinates.size { return @values[row] }
+  @coordinates[column][@indexes[slot(row, column, @coordinates.size)]]
 }
 
 pub fn Sheet.new() -> Sheet { Sheet {} }
 
+spec fn Sheet.is_entry(self, line: [u8]) -> Bool {
+  not @names.is_empty() and line.trim().first() is some(first) and first != '#'
+}
+
+spec fn Sheet.cells_in(self, text: [u8]) -> [[u8]] {
+  if @has_commas {
+    text.parts(',').map(cell => cell.trim().trim_chars("\""))
+  } else {
+    text.word_list()
+  }
+}
+
 pub fn Sheet.add_line(edit self, line: [u8]) fails Problem {
-  @line += 1
+  // Each line after the names is one more entry, unless it's blank or a comment, or is refused.
+  spec before = old self
+  claim @values.size == before.values.size + Int(succeeds and before.is_entry(line))
+
+  // The entry has the line's own numbers, one for each column.
+  spec cells = before.cells_in(line.trim())
+  claim if succeeds and before.is_entry(line) {
+    cells.size == @names.size
+      and @lines[before.values.size] == @line
+      and every column, cell in cells { Number.read(cell) == @number(before.values.size, column) }
+  }
+
+  // The entries before it stay as they were.
+  claim before.names.is_empty() or @names == before.names
+  claim before.lines.is_prefix_of(@lines)
+  claim every row in 0..before.values.size {
+    every column in 0..before.names.size { @number(row, column) == before.number(row, column) }
+  }
+
+  @line = Size.of(@line + 1) else fail @problem("there are too many lines to count")
   text = line.trim()
   if text.is_empty() or text[0] == '#' { return }
   if @names.is_empty() { return @add_names(text) }
@@ -31,21 +98,42 @@ pub fn Sheet.add_line(edit self, line: [u8]) fails Problem {
     fail @problem("a 32-bit reader can't count so many entries")
   }
 
-  var column = 0
+  @row.clear()
+  spec start = self
   if @has_commas {
-    for cell in text.split(',') { @add_cell(edit column, cell.trim().trim_chars("\"")) }
+    spec parts = text.parts(',')
+    for cell in text.split(',') {
+      invariant identical(self, Sheet { ..start, row: @row })
+      invariant @row.size <= parts.size
+        and _rest.remaining() == parts[@row.size..]
+        and @row.size <= @names.size
+      invariant every i, number in @row { Number.read(cells[i]) == number }
+
+      @add_cell(cell.trim().trim_chars("\""))
+    }
   } else {
-    for cell in text.words() { @add_cell(edit column, cell) }
+    for cell in text.words() {
+      invariant identical(self, Sheet { ..start, row: @row })
+      invariant @row.size <= cells.size
+        and _rest.remaining() == cells[@row.size..]
+        and @row.size <= @names.size
+      invariant every i, number in @row { Number.read(cells[i]) == number }
+
+      @add_cell(cell)
+    }
   }
 
-  if column < @names.size {
-    fail @problem("expected {@names.size} numbers, but found {column}")
+  prove @row.size == cells.size
+  if @row.size < @names.size {
+    fail @problem("expected {@names.size} numbers, but found {@row.size}")
   }
 
-  @lines.push(@line)
+  @add_row()
 }
 
 fn Sheet.add_names(edit self, line: [u8]) fails Problem {
+  proved require @names.is_empty()
+
   text = line.utf8() else fail @problem("the column names aren't UTF-8")
   @has_commas = text.has(',')
   names = if @has_commas {
@@ -79,24 +167,49 @@ fn Sheet.add_names(edit self, line: [u8]) fails Problem {
   @names = names
 }
 
-fn Sheet.add_cell(edit self, edit column: Int, cell: [u8]) fails Problem {
-  if column == @names.size {
+fn Sheet.add_cell(edit self, cell: [u8]) fails Problem {
+  if @row.size >= @names.size {
     fail @problem("expected {@names.size} numbers, but found more")
   }
 
-  number = Number.read(cell)
-    else fail @problem("{@names[column]} isn't a number: \"{cell.utf8_lossy().first_bytes(40)}\"")
+  number = Number.read(cell) else fail @problem(
+    "{@names[@row.size]} isn't a number: \"{cell.utf8_lossy().first_bytes(40)}\""
+  )
 
-  if column == @coordinates.size {
-    @values.push(number)
-  } else {
-    edit known = @coordinates[column]
-    index = @index_of[column].get_or_insert(number, u32(known.size))
-    if index == known.size { known.push(number) }
+  @row.push(number)
+}
+
+fn Sheet.add_row(edit self) {
+  proved require @row.size == @names.size, @names.size > 0, @values.size < axis.max_points
+  spec before = old self
+  claim @values.size == before.values.size + 1 and @lines[before.values.size] == @line
+  claim every column, number in @row { @number(before.values.size, column) == number }
+  claim every row in 0..before.values.size {
+    every column in 0..@names.size { @number(row, column) == before.number(row, column) }
+  }
+
+  spec axes = @coordinates.size
+  for i in 0..@coordinates.size {
+    invariant @coordinates.size == axes and @index_of.size == axes
+    invariant @indexes.size == before.indexes.size + i and before.indexes.is_prefix_of(@indexes)
+    invariant every j, known in @coordinates {
+      known.size <= @values.size + Int(j < i)
+        and is_index_of(@index_of[j], known)
+        and before.coordinates[j].is_prefix_of(known)
+    }
+
+    invariant every j in 0..i {
+      @coordinates[j].get(@indexes[before.indexes.size + j]) == @row[j]
+    }
+
+    edit known = @coordinates[i]
+    index = @index_of[i].get_or_insert(@row[i], u32(known.size))
+    if index == known.size { known.push(@row[i]) }
     @indexes.push(index)
   }
 
-  column += 1
+  @values.push(@row[@coordinates.size])
+  @lines.push(@line)
 }
 
 fn Sheet.problem(self, message: Str) -> Problem { Problem { message: "line {@line}: {message}" } }

@@ -52,3 +52,11 @@ test "no lines make it panic" (lines: List<List<u8>>, has_names: Bool) {
     sheet.add_line(line) catch _ { return }
   }
 }
+
+test "a refused line leaves nothing behind" {
+  var sheet = sheet_of("x,y,flow\n1,2,3")
+  expect sheet.add_line(each("4,5", "4,5,oops", "4,5,6,7")) fails Problem { .. }
+  sheet.add_line("8,2,9")
+  expect sheet.coordinates == [numbers("1 8"), numbers("2")] and sheet.indexes == [0, 0, 1, 0]
+  expect sheet.values == numbers("3 9") and sheet.lines == [2, 4]
+}
