@@ -67,17 +67,51 @@ pub fn Grid.of_sheet(sheet: Sheet, tolerance: Number, places: Map<Text, Places>)
   grid
 }
 
+// Whether these places lose nothing but digits beyond the ninth of the largest coordinate.
+pub spec fn keeps_nine_digits(coordinates: [Number], places: Int) -> Bool {
+  coordinates.all(coordinate => coordinate.sign() == 0) or any most: Places {
+    places <= most
+      and coordinates.any(coordinate => coordinate.rounded(most).abs() >= 100_000_000)
+      and every coordinate in coordinates {
+        coordinate.rounded(places) * pow10(most - places) == coordinate.rounded(most)
+      }
+  }
+}
+
 // By default an axis has the fewest places that its coordinates need, once they're cut to nine
 // digits. So 0.30000000000000004 needs one.
 fn axis_column(name: Str, coordinates: [Number], chosen: Places?) -> Column fails Problem {
-  most = most_places(coordinates) else return Column { name, places: chosen else 0 }
-  var common = 0
-  for coordinate in coordinates {
-    common = common.gcd((coordinate.units(most, :half_even) else panic("it fits")).abs())
+  claim if succeeds {
+    result.name == name and (chosen is none or result.places == chosen)
   }
 
+  claim if succeeds {
+    every coordinate in coordinates { coordinate.fits(result.places) }
+  }
+
+  claim if succeeds { keeps_nine_digits(coordinates, result.places) }
+  claim if chosen is none { succeeds }
+
+  most = most_places(coordinates) else return Column { name, places: chosen else 0 }
+  var common = 0
+  for i, coordinate in coordinates {
+    invariant 0 <= common <= number.max_units
+    invariant every j in 0..i { divides(common, coordinates[j].rounded(most)) }
+
+    spec before = common
+    common = common.gcd((coordinate.units(most, :half_even) else never).abs())
+    prove divides(common, before) and divides(common, coordinate.rounded(most))
+    prove every j in 0..i { divides(common, coordinates[j].rounded(most)) } by {
+      factors_divide(common, before, coordinates[j].rounded(most))
+    }
+  }
+
+  spec divisor = common
   var fewest = most
   while common % 10 == 0 {
+    invariant fewest <= most and common >= 1 and common * pow10(most - fewest) == divisor
+    invariant most - fewest + common <= divisor
+
     common /= 10
     fewest -= 1
   }
@@ -89,21 +123,52 @@ fn axis_column(name: Str, coordinates: [Number], chosen: Places?) -> Column fail
     }
   }
 
+  proof pow10_of_sum(most - places, places - fewest)
+  prove divisor == pow10(most - places) * (common * pow10(places - fewest))
+  prove divides(pow10(most - places), divisor)
+  prove every coordinate in coordinates {
+    coordinate.rounded(places) * pow10(most - places) == coordinate.rounded(most)
+  } by {
+    factors_divide(pow10(most - places), divisor, coordinate.rounded(most))
+    number.zeros_can_go(coordinate, most, most - places)
+  }
+
   Column { name, places }
+}
+
+spec fn divides(factor: Int, n: Int) -> Bool {
+  if factor == 0 { n == 0 } else { n % factor == 0 }
+}
+
+proof fn factors_divide(small: Int, large: Int, n: Int) {
+  require divides(small, large), divides(large, n)
+  claim divides(small, n)
+
+  if large != 0 { prove n == small * ((large / small) * (n / large)) }
 }
 
 // By default the tolerance is a whole number of units, and at least 100, so that the reader's
 // rounding uses little of it.
 fn value_column(name: Str, values: [Number], tolerance: Number, chosen: Places?) -> Column
     fails Problem {
+  claim if succeeds {
+    result.name == name and (chosen is none or result.places == chosen)
+  }
+
+  claim if succeeds {
+    tolerance.fits(result.places) and every value in values { value.fits(result.places) }
+  }
+
+  claim if chosen is none { succeeds }
+
   wanted = if tolerance.places_allowed() is some(nine_digits) {
     max(nine_digits - 6, tolerance.places_needed())
   } else {
     values.map(value => value.places_needed()).max() else 0
   }
 
-  limits = [most_places(values), tolerance.places_allowed()].filter_map(limit => limit)
-  most = limits.min() else return Column { name, places: chosen else 0 }
+  most = fewer(most_places(values), tolerance.places_allowed())
+    else return Column { name, places: chosen else 0 }
   places = chosen else min(max(wanted, 0), most)
   if places > most {
     fail Problem { message: "--places: {name} can have at most {most}" }
@@ -114,12 +179,34 @@ fn value_column(name: Str, values: [Number], tolerance: Number, chosen: Places?)
 
 // Returns the most places that all the numbers allow, or none if they're all zero.
 fn most_places(numbers: [Number]) -> Places? {
+  claim if result is none { numbers.all(each_one => each_one.sign() == 0) }
+  claim if result is some(most) {
+    numbers.any(each_one => each_one.rounded(most).abs() >= 100_000_000)
+  }
+
+  claim every places: Places {
+    if places <= (result else places) {
+      every each_one in numbers { each_one.fits(places) }
+    }
+  }
+
   var most: Places? = none
-  for each_one in numbers {
-    if each_one.places_allowed() is some(allowed) { most = min(most else allowed, allowed) }
+  for i, each_one in numbers {
+    invariant most is none or numbers[..i].any(earlier => earlier.places_allowed() == most)
+    invariant every earlier in numbers[..i] {
+      if earlier.places_allowed() is some(allowed) { most is some(limit) and limit <= allowed }
+    }
+
+    most = fewer(most, each_one.places_allowed())
   }
 
   most
+}
+
+// Returns the lower of two limits, where none is no limit.
+fn fewer(a: Places?, b: Places?) -> Places? {
+  limit = b else return a
+  min(a else limit, limit)
 }
 
 // Returns the sheet's row for each grid point, and fails unless each has exactly one.

@@ -123,6 +123,8 @@ pub fn Number.places_allowed(self) -> Places? {
     if places <= (result else places) { @fits(places) }
   }
 
+  claim if result is some(most) { @rounded(most).abs() >= max_units / 10 }
+
   if @digits == 0 { return none }
   size = @digits.abs()
   9 - @exponent - powers_of_ten.partition_point(power => power <= size)
@@ -194,6 +196,34 @@ pub proof fn passing_in_halves_is_enough(
   prove whole * tolerance.denominator(places) <= tolerance.numerator(places)
   prove error * tolerance.denominator(places) <= whole * divisor * tolerance.denominator(places)
   prove whole * divisor * tolerance.denominator(places) <= tolerance.numerator(places) * divisor
+}
+
+// If a number rounds to a multiple of 10^fewer, then that many places fewer give the same point.
+pub proof fn zeros_can_go(number: Number, places: Int, fewer: Int) {
+  require fewer >= 0, number.rounded(places) % pow10(fewer) == 0
+  claim number.rounded(places - fewer) * pow10(fewer) == number.rounded(places)
+
+  if fewer > 0 {
+    kept = number.rounded(places) / pow10(fewer)
+    prove number.rounded(places) == (10 * kept) * pow10(fewer - 1)
+    zeros_can_go(number, places, fewer - 1)
+    prove number.rounded(places - fewer + 1) == 10 * kept
+    one_zero_can_go(number, places - fewer, kept)
+  }
+}
+
+proof fn one_zero_can_go(number: Number, places: Int, kept: Int) {
+  require number.rounded(places + 1) == 10 * kept
+  claim number.rounded(places) == kept
+
+  fine = number.denominator(places + 1)
+  coarse = number.denominator(places)
+  prove 2 * (10 * kept * fine - number.numerator(places + 1)).abs() <= fine
+  prove 20 * (kept * coarse - number.numerator(places)).abs() <= coarse by {
+    cases number.exponent + places < 0
+  }
+
+  prove number.floor(places) == kept or number.floor(places) == kept - 1
 }
 
 // Writes a count of units as a decimal, with all of its places.
