@@ -1,7 +1,11 @@
 // The original table, with its entries in order and its numbers in the reader's integer units.
+must only panic explicitly
+
+part proofs/grid
+
 import ./axis { Axis, Breakpoints, Column, entry_at, is_grid_point, points }
 import ./number { Halves, Number, Places, Units }
-import ./sheet { Problem, Sheet }
+import ./sheet { Problem, Sheet, slot }
 
 // Entries are in order with the last axis changing fastest.
 pub data Grid {
@@ -17,10 +21,75 @@ pub data Grid {
     lines.size == values.size,
     tolerance >= 0
 
+// A row's coordinates, counted in the axes' units.
+pub spec fn point_in(sheet: Sheet, row: Int, axes: [Axis]) -> [Int] {
+  opaque
+
+  require 0 <= row < sheet.values.size, axes.size < sheet.names.size
+  claim result.size == axes.size
+  claim every i, axis in axes {
+    result[i] == sheet.number(row, i).rounded(axis.column.places)
+  }
+
+  range_list(0, axes.size).map(i => sheet.number(row, i).rounded(axes[i].column.places))
+}
+
+pub spec fn entry_of(sheet: Sheet, row: Int, axes: [Axis]) -> Int {
+  require 0 <= row < sheet.values.size, axes.size < sheet.names.size
+
+  entry_at(axes, point_in(sheet, row, axes), axes.size)
+}
+
+// Whether the columns are the sheet's, in units that are fine enough for its coordinates.
+pub spec fn has_columns_of(sheet: Sheet, axes: [Axis], value: Column) -> Bool {
+  axes.size + 1 == sheet.names.size
+    and value.name == sheet.names[axes.size]
+    and every i, axis in axes {
+      axis.column.name == sheet.names[i]
+        and keeps_nine_digits(sheet.coordinates[i], axis.column.places)
+    }
+}
+
+// Whether the grid is the user's own table and tolerance.
+pub spec fn Grid.stands_for(self, sheet: Sheet, tolerance: Number) -> Bool {
+  places = @value.places
+  has_columns_of(sheet, @axes, @value)
+    and @tolerance == tolerance.floor(places)
+    and every row, value in sheet.values {
+      entry = entry_of(sheet, row, @axes)
+      is_grid_point(@axes, point_in(sheet, row, @axes))
+        and @values[entry] == value.floor(places) + value.ceiling(places)
+        and @lines[entry] == sheet.lines[row]
+    }
+    and has_no_gap(sheet, @axes)
+    and has_no_repeat(sheet, @axes)
+}
+
+pub spec fn has_no_gap(sheet: Sheet, axes: [Axis]) -> Bool {
+  require axes.size < sheet.names.size
+
+  every entry in 0..points(axes, axes.size) { has_row_for(sheet, axes, entry) }
+}
+
+pub spec fn has_row_for(sheet: Sheet, axes: [Axis], entry: Int) -> Bool {
+  require axes.size < sheet.names.size
+
+  any row in 0..sheet.values.size { entry_of(sheet, row, axes) == entry }
+}
+
+spec fn has_no_repeat(sheet: Sheet, axes: [Axis]) -> Bool {
+  require axes.size < sheet.names.size
+
+  every row in 0..sheet.values.size {
+    every earlier in 0..row { entry_of(sheet, earlier, axes) != entry_of(sheet, row, axes) }
+  }
+}
+
 // `places` has the units that the user chose for some columns.
 pub fn Grid.of_sheet(sheet: Sheet, tolerance: Number, places: Map<Text, Places>) -> Grid
     fails Problem {
   require tolerance.sign() >= 0
+  claim if succeeds { result.stands_for(sheet, tolerance) }
 
   if sheet.values.is_empty() { fail Problem { message: "the table has no entries" } }
   for name, _ in places {
@@ -31,6 +100,13 @@ pub fn Grid.of_sheet(sheet: Sheet, tolerance: Number, places: Map<Text, Places>)
 
   var axes = List<Axis>(), ranks = List<List<Size>>(), rounded_axes = List<Text>()
   for i, coordinates in sheet.coordinates {
+    invariant axes.size == i and ranks.size == i
+    invariant every j, axis in axes {
+      axis.column.name == sheet.names[j]
+        and keeps_nine_digits(sheet.coordinates[j], axis.column.places)
+        and are_ranks(ranks[j], sheet.coordinates[j], axis)
+    }
+
     column = axis_column(sheet.names[i], coordinates, places.get(sheet.names[i]))
     if coordinates.any(
       each_one => each_one.places_needed() > column.places and each_one.sign() != 0
@@ -38,23 +114,25 @@ pub fn Grid.of_sheet(sheet: Sheet, tolerance: Number, places: Map<Text, Places>)
       rounded_axes.push(column.name)
     }
 
-    units =
-      coordinates.map(each_one => each_one.units(column.places, :half_even) else panic("it fits"))
-    var sorted = units.sorted()
-    sorted.dedup()
-    ranks.push(units.map(each_one => sorted.partition_point(other => other < each_one)))
-    axes.push(Axis { column, breakpoints: Breakpoints.of(sorted) else panic("they rise") })
+    prove sheet.indexes[slot(0, i, sheet.coordinates.size)] < coordinates.size
+    (axis, own_ranks) = axis_through(column, coordinates)
+    ranks.push(own_ranks)
+    axes.push(axis)
   }
 
   name = sheet.names[axes.size]
   value = value_column(name, sheet.values, tolerance, places.get(name))
   rows = rows_in_order(sheet, axes, ranks, rounded_axes)
+  prove every row in 0..sheet.values.size { is_grid_point(axes, point_in(sheet, row, axes)) } by {
+    rows_are_on_the_grid(sheet, row, axes, ranks)
+  }
+
   grid = Grid {
     axes,
     value,
-    values: rows.map(row => sheet.values[row].halves(value.places) else panic("it fits")),
+    values: rows.map(row => sheet.values[row].halves(value.places) else never),
     lines: rows.map(row => sheet.lines[row]),
-    tolerance: tolerance.units(value.places, :floor) else panic("it fits"),
+    tolerance: tolerance.units(value.places, :floor) else never,
     rounded_axes,
   }
 
@@ -65,6 +143,28 @@ pub fn Grid.of_sheet(sheet: Sheet, tolerance: Number, places: Map<Text, Places>)
   }
 
   grid
+}
+
+// Whether each coordinate rounds to the breakpoint that its rank says.
+spec fn are_ranks(ranks: [Size], coordinates: [Number], axis: Axis) -> Bool {
+  ranks.size == coordinates.size
+    and axis.breakpoints.size <= coordinates.size
+    and every k, rank in ranks {
+      axis.breakpoints.get(rank) == coordinates[k].rounded(axis.column.places)
+    }
+}
+
+// Returns the axis that has these coordinates, and each one's index among its breakpoints.
+fn axis_through(column: Column, coordinates: [Number]) -> (Axis, List<Size>) {
+  proved require coordinates.size > 0,
+    every each_one in coordinates { each_one.fits(column.places) }
+  claim result.0.column == column and are_ranks(result.1, coordinates, result.0)
+
+  units = coordinates.map(each_one => each_one.units(column.places, :half_even) else never)
+  var sorted = units.sorted()
+  sorted.dedup()
+  ranks: List<Size> = units.map(each_one => sorted.partition_point(other => other < each_one))
+  (Axis { column, breakpoints: Breakpoints.of(sorted) else never }, ranks)
 }
 
 // Whether these places lose nothing but digits beyond the ninth of the largest coordinate.
@@ -136,17 +236,6 @@ fn axis_column(name: Str, coordinates: [Number], chosen: Places?) -> Column fail
   Column { name, places }
 }
 
-spec fn divides(factor: Int, n: Int) -> Bool {
-  if factor == 0 { n == 0 } else { n % factor == 0 }
-}
-
-proof fn factors_divide(small: Int, large: Int, n: Int) {
-  require divides(small, large), divides(large, n)
-  claim divides(small, n)
-
-  if large != 0 { prove n == small * ((large / small) * (n / large)) }
-}
-
 // By default the tolerance is a whole number of units, and at least 100, so that the reader's
 // rounding uses little of it.
 fn value_column(name: Str, values: [Number], tolerance: Number, chosen: Places?) -> Column
@@ -209,22 +298,46 @@ fn fewer(a: Places?, b: Places?) -> Places? {
   min(a else limit, limit)
 }
 
+spec fn are_all_ranks(ranks: [List<Size>], sheet: Sheet, axes: [Axis]) -> Bool {
+  axes.size + 1 == sheet.names.size
+    and ranks.size == axes.size
+    and every i, axis in axes { are_ranks(ranks[i], sheet.coordinates[i], axis) }
+}
+
 // Returns the sheet's row for each grid point, and fails unless each has exactly one.
 fn rows_in_order(sheet: Sheet, axes: [Axis], ranks: [List<Size>], rounded_axes: [Text]) -> List<u32>
     fails Problem {
+  proved require are_all_ranks(ranks, sheet, axes)
+  claim succeeds == (has_no_gap(sheet, axes) and has_no_repeat(sheet, axes))
+  claim if succeeds {
+    result.size == points(axes, axes.size) and result.size <= axis.max_points
+  }
+
+  claim if succeeds {
+    every row in result { row < sheet.values.size }
+  }
+
+  claim if succeeds {
+    every row in 0..sheet.values.size { result[entry_of(sheet, row, axes)] == row }
+  }
+
   // Scattered points can span a grid that's too large to hold. But if it has more points than the
   // sheet has rows, one of the first rows + 1 is missing, so only those are looked for.
   count = sheet.values.size
-  wanted = if axis.point_count(axes) is some(points) { min(points, count + 1) } else { count + 1 }
+  wanted = if axis.point_count(axes) is some(total) { min(total, count + 1) } else { count + 1 }
   var rows: List<u32?> = List.filled(wanted, none)
   for row in 0..count {
-    var entry = 0
-    for i, axis in axes {
-      entry = entry * axis.breakpoints.size + ranks[i][sheet.indexes[row * axes.size + i]]
-      if entry >= wanted { break }
+    invariant rows.size == wanted and rows.count(found => found is not none) <= row
+    invariant every entry, found in rows {
+      if found is some(earlier) { earlier < row and entry_of(sheet, earlier, axes) == entry }
     }
 
-    if entry >= wanted { continue }
+    invariant every earlier in 0..row {
+      entry = entry_of(sheet, earlier, axes)
+      entry >= wanted or (rows[entry] is some(found) and found == earlier)
+    }
+
+    entry = entry_below(wanted, sheet, row, axes, ranks) else continue
     if rows[entry] is some(earlier) {
       hint = if rounded_axes.is_empty() {
         ""
@@ -240,15 +353,54 @@ fn rows_in_order(sheet: Sheet, axes: [Axis], ranks: [List<Size>], rounded_axes: 
     rows[entry] = u32(row)
   }
 
-  List.filled_by(wanted, entry => rows[entry] else fail Problem {
-    message: "no line has {point_text(axes, entry)}. Every column but the last is an axis, and each combination needs a line",
-  })
+  if rows.find(none) is some(entry) {
+    prove not has_row_for(sheet, axes, entry)
+    fail Problem {
+      message: "no line has {point_text(axes, entry)}. Every column but the last is an axis, and each combination needs a line",
+    }
+  }
+
+  prove rows.count(found => found is not none) == wanted
+  prove every entry in 0..wanted { has_row_for(sheet, axes, entry) } by {
+    prove rows[entry] is some(row) and entry_of(sheet, row, axes) == entry
+  }
+
+  rows.map(row => row else never)
+}
+
+// Returns the number of a row's grid point, if that's below the limit.
+inline fn entry_below(
+  limit: Size,
+  sheet: Sheet,
+  row: Size,
+  axes: [Axis],
+  ranks: [List<Size>],
+) -> Size? {
+  proved require are_all_ranks(ranks, sheet, axes),
+    row < sheet.values.size,
+    0 < limit <= axis.max_points + 1
+  claim (result is not none) == (entry_of(sheet, row, axes) < limit)
+  claim if result is some(entry) { entry == entry_of(sheet, row, axes) }
+
+  spec point = point_in(sheet, row, axes)
+  var entry = 0
+  for i, axis in axes {
+    invariant entry == entry_at(axes, point, i) and entry < limit
+
+    proof rank_is_index(sheet, row, axes, ranks, i)
+    proof entries_grow(axes, point, i + 1, axes.size)
+    entry = entry * axis.breakpoints.size + ranks[i][sheet.indexes[row * axes.size + i]]
+    if entry >= limit { return none }
+  }
+
+  entry
 }
 
 // Returns an entry's coordinates.
 pub fn point_of(axes: [Axis], entry: Size) -> List<Int> {
   // It's the grid point that has this number, so each entry has its own.
   claim result.size == axes.size
+    and every coordinate in result { coordinate.abs() <= number.max_units }
   claim if entry < points(axes, axes.size) {
     is_grid_point(axes, result) and entry_at(axes, result, axes.size) == entry
   }
@@ -266,37 +418,6 @@ pub fn point_of(axes: [Axis], entry: Size) -> List<Int> {
 
   proof if entry < points(axes, axes.size) { digits_add_up(axes, entry, point, axes.size) }
   point
-}
-
-// An entry's number on the first `count` axes alone.
-spec fn leading_entry(axes: [Axis], entry: Int, count: Int) -> Int {
-  require 0 <= count <= axes.size, entry >= 0
-  decreases axes.size - count
-  claim result >= 0
-  claim if entry < points(axes, axes.size) { result < points(axes, count) }
-
-  if count == axes.size { return entry }
-  leading_entry(axes, entry, count + 1) / axes[count].breakpoints.size
-}
-
-proof fn digits_add_up(axes: [Axis], entry: Int, point: [Int], count: Int) {
-  require 0 <= count <= axes.size, 0 <= entry < points(axes, axes.size), point.size == axes.size
-  require every j, axis in axes {
-    point[j] == axis.breakpoints[leading_entry(axes, entry, j + 1) % axis.breakpoints.size]
-  }
-
-  claim entry_at(axes, point, count) == leading_entry(axes, entry, count)
-  claim every j in 0..count { axes[j].breakpoints[axes[j].index_at(point[j])] == point[j] }
-
-  if count > 0 {
-    digits_add_up(axes, entry, point, count - 1)
-    last = axes[count - 1]
-    axis.only_one_index(
-      last,
-      leading_entry(axes, entry, count) % last.breakpoints.size,
-      point[count - 1],
-    )
-  }
 }
 
 pub fn point_text(axes: [Axis], entry: Size) -> Text {
