@@ -1,17 +1,64 @@
 // The last word on whether a file may be written. It reads the finished text back and asks its
 // reader about every original grid point, so nothing that chose the breakpoints or the scale is
 // trusted.
+must only panic explicitly
+
+part proofs/check
+
 import parallel
-import ./axis { Axis }
+import ./axis { Axis, entry_at, points }
 import ./c_file { Header }
-import ./grid { Grid, point_of }
-import ./number
+import ./grid { Grid, entry_of, has_columns_of, has_row_for, point_in, point_of }
+import ./number { Number }
 import ./packed { Table }
+import ./sheet { Sheet }
+
+// What the user is promised, in terms of the numbers that they gave and with no grid in between.
+pub spec fn keeps_promise(table: Table, sheet: Sheet, tolerance: Number) -> Bool {
+  has_columns_of(sheet, table.axes, table.value)
+    // Asked about any row's coordinates, the reader gives that row's value, within the tolerance.
+    and every row, value in sheet.values {
+      question = point_in(sheet, row, table.axes)
+      table.covers(question)
+        and answer_to(table, question) is some(answer)
+        and value.is_within(tolerance, answer, table.value.places)
+    }
+    // So each axis covers every row. It also starts and ends on one, and so goes no further.
+    and every i, axis in table.axes {
+      has_coordinate(sheet, i, axis.column.places, axis.first())
+        and has_coordinate(sheet, i, axis.column.places, axis.last())
+    }
+}
+
+spec fn has_coordinate(sheet: Sheet, column: Int, places: Int, units: Int) -> Bool {
+  require 0 <= column < sheet.names.size
+
+  any row in 0..sheet.values.size { sheet.number(row, column).rounded(places) == units }
+}
 
 pub fn passes(grid: Grid, text: Str) -> Bool {
   claim result == (Header.read(text) is some(header) and is_faithful(grid, header.table))
 
-  Header.read(text) is some(header) and is_faithful(grid, header.table)
+  // A text that passes keeps the promise for whatever input the grid stands for.
+  claim every sheet: Sheet {
+    every tolerance: Number {
+      if result and grid.stands_for(sheet, tolerance) {
+        Header.read(text) is some(header) and keeps_promise(header.table, sheet, tolerance)
+      }
+    }
+  }
+
+  header = Header.read(text) else return false
+  if not is_faithful(grid, header.table) { return false }
+  prove every sheet: Sheet {
+    every tolerance: Number {
+      if grid.stands_for(sheet, tolerance) { keeps_promise(header.table, sheet, tolerance) }
+    }
+  } by {
+    promise_follows(grid, header.table, sheet, tolerance)
+  }
+
+  true
 }
 
 fn is_faithful(grid: Grid, table: Table) -> Bool {
@@ -57,5 +104,15 @@ fn has_same_ends(original: Axis, thinned: Axis) -> Bool {
 }
 
 fn answer_at(grid: Grid, table: Table, entry: Size) -> i32? {
-  table.lookup(point_of(grid.axes, entry)) catch _ { return none }
+  require grid.axes.size == table.axes.size
+
+  answer_to(table, point_of(grid.axes, entry))
+}
+
+fn answer_to(table: Table, question: [Int]) -> i32? {
+  require question.size == table.axes.size
+  claim (result is not none) == table.covers(question)
+  claim if result is some(answer) { answer == table.lookup(question) }
+
+  table.lookup(question) catch _ { return none }
 }

@@ -1,3 +1,4 @@
+import ./axis { Column }
 import ./helpers { grid_of }
 import ./number { Places, Units }
 import ./packed { Scale }
@@ -55,4 +56,17 @@ test "so is one with the most extreme units" {
   expect_refused_or_passes("x v; 0 0; 1e-999 1e-999", "1e-999")
   expect_refused_or_passes("x v; 0 0; 123456789012345678e999 123456789012345678e999", "1e999")
   expect_refused_or_passes("x v; 0 0", "0", [("x", each(-1100, 1100))])
+}
+
+test "a table in other units fails, even if its integers are right" {
+  grid = grid_of("x v; 0 0; 1 2; 2 4", "1")
+  table = thinning.thin(grid).table(grid)
+  x = table.axes[0]
+  other = each(
+    Table { ..table, value: Column { ..table.value, places: 1 } },
+    Table { ..table, axes: [Axis { ..x, column: Column { ..x.column, places: 1 } }] },
+    Table { ..table, axes: [x, Axis { ..x, breakpoints: [0] }] },
+  )
+
+  expect is_faithful(grid, table) and not is_faithful(grid, other)
 }

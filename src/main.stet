@@ -16,6 +16,34 @@ claim before io.save(_, bytes) {
   last check.passes(_, text) returned true and bytes == text.bytes
 }
 
+// The check was against the table and the tolerance that the command line names, and the text keeps
+// the promise for those.
+claim before io.save(_, bytes) {
+  any cli.read<Options>(_, _, _, _, _) returned options {
+    options.command is :pack(named, asked)
+      and Number.read(asked.tolerance) is some(tolerance)
+      and last read_sheet(input) returned sheet
+      and input == named.path()
+      and last check.passes(checked, text) returned true
+      and bytes == text.bytes
+      and checked.stands_for(sheet, tolerance)
+      and Header.read(text) is some(header)
+      and check.keeps_promise(header.table, sheet, tolerance)
+  }
+}
+
+// `ask` prints nothing but the answer to the question on the command line.
+claim before io.write_stdout(bytes) {
+  any cli.read<Options>(_, _, _, _, _) returned options {
+    options.command is :ask(_, coordinates)
+      and last Header.read returned some(header)
+      and last question.answer(table, words) returned answer
+      and table == header.table
+      and words == coordinates
+      and bytes == "{answer}\n".bytes
+  }
+}
+
 claim never uses files except [files.read, io.save]
 
 // Thins a lookup table until it fits a small controller.
@@ -87,6 +115,9 @@ fn read_places(choices: [Text]) -> Map<Text, Places> {
 }
 
 fn read_sheet(input: Path?) -> Sheet {
+  // A bad line is never skipped.
+  claim if succeeds { Sheet.add_line never failed }
+
   var sheet = Sheet()
   io.reader_or_stdin(input).each_line(line => sheet.add_line(line))
   sheet
@@ -113,6 +144,9 @@ fn report_error(exit_code: u8, message: Str) -> u8 {
 }
 
 fn main() -> u8 {
+  // Exit code 1 means a question that's out of range, and such a question never gets another.
+  claim if run called { (result == 1) == (question.answer failed Refusal(_)) }
+
   options = cli.read<Options>("thin") catch e { return cli.report(e) }
   run(options.command) catch e {
     return match e {
