@@ -4,7 +4,7 @@ must only panic explicitly
 part proofs/grid
 
 import ./axis { Axis, Breakpoints, Column, entry_at, is_grid_point, points }
-import ./number { Halves, Number, Places, Units }
+import ./number { Halves, Number, Places, Units, divides, factors_divide }
 import ./sheet { Problem, Sheet, slot }
 
 // Entries are in order with the last axis changing fastest.

@@ -198,6 +198,17 @@ pub proof fn passing_in_halves_is_enough(
   prove whole * divisor * tolerance.denominator(places) <= tolerance.numerator(places) * divisor
 }
 
+pub spec fn divides(factor: Int, n: Int) -> Bool {
+  if factor == 0 { n == 0 } else { n % factor == 0 }
+}
+
+pub proof fn factors_divide(small: Int, large: Int, n: Int) {
+  require divides(small, large), divides(large, n)
+  claim divides(small, n)
+
+  if large != 0 { prove n == small * ((large / small) * (n / large)) }
+}
+
 // If a number rounds to a multiple of 10^fewer, then that many places fewer give the same point.
 pub proof fn zeros_can_go(number: Number, places: Int, fewer: Int) {
   require fewer >= 0, number.rounded(places) % pow10(fewer) == 0

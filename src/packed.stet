@@ -88,7 +88,7 @@ spec fn Table.value_at(self, point: [Int]) -> Int {
 }
 
 // From the lowest code's value to the highest's.
-spec fn Scale.span(self) -> Int { ((1 << @bits) - 1) * @step }
+pub spec fn Scale.span(self) -> Int { ((1 << @bits) - 1) * @step }
 
 // The values of the cells around a point, along the first `count` axes. Where the point is on a
 // breakpoint, the cells on either side of that don't count.

@@ -1,17 +1,6 @@
 // Why the units hold every number, and why each row lands on its own grid point.
 part of grid
 
-spec fn divides(factor: Int, n: Int) -> Bool {
-  if factor == 0 { n == 0 } else { n % factor == 0 }
-}
-
-proof fn factors_divide(small: Int, large: Int, n: Int) {
-  require divides(small, large), divides(large, n)
-  claim divides(small, n)
-
-  if large != 0 { prove n == small * ((large / small) * (n / large)) }
-}
-
 proof fn rank_is_index(sheet: Sheet, row: Int, axes: [Axis], ranks: [List<Size>], i: Int) {
   require are_all_ranks(ranks, sheet, axes), 0 <= row < sheet.values.size, 0 <= i < axes.size
 
