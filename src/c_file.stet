@@ -34,15 +34,23 @@ table IntegerType | bytes: Int | low: Int     | high: Int {
   int32_t         | 4          | -0x8000_0000 | 0x7fff_ffff
 }
 
-fn narrowest_type(numbers: [Int]) -> IntegerType {
+fn narrowest_type(numbers: [i32]) -> IntegerType {
+  claim every n in numbers { result.low <= n <= result.high }
+
   IntegerType.all.first_where(each_type => numbers.all(n => each_type.low <= n <= each_type.high))
-    else panic("sizes and breakpoints fit in 32 bits")
+    else never
 }
 
-fn sizes_of(table: Table) -> List<Int> { table.axes.map(axis => Int(axis.breakpoints.size)) }
+fn sizes_of(table: Table) -> List<i32> {
+  prove every i, each_axis in table.axes { each_axis.breakpoints.size <= axis.max_points } by {
+    axis.points_grow(table.axes, i + 1, table.axes.size)
+  }
 
-fn breakpoints_of(table: Table) -> List<Int> {
-  table.axes.flat_map(axis => axis.breakpoints.map(units => Int(units)))
+  table.axes.map(axis => i32(axis.breakpoints.size))
+}
+
+fn breakpoints_of(table: Table) -> List<i32> {
+  table.axes.flat_map(axis => axis.breakpoints.map(units => i32(units)))
 }
 
 // Returns how many bytes the table's arrays take on the controller.

@@ -19,23 +19,27 @@ test "a draft gives just the answers that its table's reader does" (sample: Samp
   grid = sample.grid()
   draft = random_draft(grid, seed)
   table = draft.table(grid)
-  var answers = List<(Int, i32)>()
-  expect draft.all_answers(grid, (entry, answer) => {
-    answers.push((entry, answer))
+  var readings = List<Reading>()
+  expect draft.all_answers(grid, reading => {
+    readings.push(reading)
     true
   })
 
-  expect answers
-    == List.filled_by(grid.values.size, entry => (entry, table.lookup(point_of(grid.axes, entry))))
+  expect readings == List.filled_by(grid.values.size, entry => Reading {
+    entry,
+    line: grid.lines[entry],
+    value: grid.values[entry],
+    answer: table.lookup(point_of(grid.axes, entry)),
+  })
 }
 
 test "a stretch of one axis can be tried without its inner breakpoints" {
   grid = grid_of("x y v; 0 0 0; 0 1 1; 0 2 9; 0 3 3; 1 0 0; 1 1 5; 1 2 0; 1 3 7", "0")
   var draft = Draft(grid, Spread.of_values(grid.values).scale(4)), answers = List<(Int, i32)>()
   before = draft.table(grid)
-  expect not draft.all_answers_between(grid, 1, 1, 3, (entry, answer) => {
-    answers.push((entry, answer))
-    entry < 6
+  expect not draft.all_answers_between(grid, 1, 1, 3, reading => {
+    answers.push((reading.entry, reading.answer))
+    reading.entry < 6
   })
 
   expect answers == [(1, 1), (2, 2), (3, 3), (5, 5), (6, 6)]

@@ -16,7 +16,7 @@ pub data Grid {
   tolerance: Units,
   rounded_axes: List<Text> = [],  // These had coordinates with more digits than the reader holds.
 }
-  where axes.size > 0,
+  where 0 < axes.size <= axis.max_points,
     axis.point_count(axes) == values.size,
     lines.size == values.size,
     tolerance >= 0

@@ -1,4 +1,6 @@
 // The command line, and all reading and writing of files.
+must only panic explicitly
+
 import cli
 import io
 import system

@@ -28,8 +28,7 @@ pub fn fills(axes: [Axis], cells: [u8], bits: Bits) -> Bool {
 fn packed_size(count: Size, bits: Bits) -> Int { (count * bits + 7) / 8 }
 
 pub fn pack_codes(codes: [u32], bits: Bits) -> List<u8> {
-  require codes.all(code => Int(code) < 1 << bits)
-
+  proved require codes.all(code => Int(code) < 1 << bits)
   claim result.size == (codes.size * bits + 7) / 8
 
   var bytes = List<u8>(), pending = u64(0), pending_bits = 0

@@ -1,28 +1,28 @@
 // Says what was packed, and which entries kept each remaining breakpoint.
+must only panic explicitly
+
 import ./axis { Column }
 import ./c_file
-import ./draft { Draft }
+import ./draft { Draft, Reading }
 import ./grid { Grid, point_text }
-import ./number
 
 pub type Listed = Int where it >= 1
 
-// An entry that would be out of tolerance, with the answer that it would get, and the error in
-// halves.
-data Miss { entry: Size, answer: i32, error: Int }
+// How many entries would be out of tolerance without a breakpoint, and the worst of them, worst
+// first.
+data Reason { count: Int, worst: List<Reading> }
 
-// How many entries need a breakpoint, and the worst of them, worst first.
-data Reason { count: Size, worst: List<Miss> }
-
-fn is_milder(a: Miss, b: Miss) -> Bool { (a.error, -a.entry) < (b.error, -b.entry) }
+fn is_milder(a: Reading, b: Reading) -> Bool { (a.error(), -a.entry) < (b.error(), -b.entry) }
 
 // Finds what would go wrong if an axis lost its kept breakpoint k, and nothing else changed.
 fn reason_to_keep(grid: Grid, edit draft: Draft, axis: Size, k: Size, listed: Listed) -> Reason {
+  proved require draft.fits(grid), axis < grid.axes.size, 0 < k < draft.kept(axis).size - 1
+  claim identical(draft, old draft)
+
   (low, high) = (draft.kept(axis)[k - 1], draft.kept(axis)[k + 1])
-  var count = 0, worst = Heap<Miss>()
-  _ = draft.all_answers_between(grid, axis, low, high, (entry, answer) => {
-    miss = Miss { entry, answer, error: number.distance(answer, grid.values[entry]) }
-    if miss.error > 2 * grid.tolerance {
+  var count = 0, worst = Heap<Reading>()
+  _ = draft.all_answers_between(grid, axis, low, high, miss => {
+    if miss.error() > 2 * grid.tolerance {
       count += 1
       if worst.size < listed {
         worst.push(miss, is_milder)
@@ -35,18 +35,24 @@ fn reason_to_keep(grid: Grid, edit draft: Draft, axis: Size, k: Size, listed: Li
   })
 
   if count == 0 { panic("thinning left a breakpoint that nothing needs") }
-  Reason { count, worst: worst.into_list().sorted_by(miss => (-miss.error, miss.entry)) }
+  Reason { count, worst: worst.into_list().sorted_by(miss => (-miss.error(), miss.entry)) }
 }
 
 // Passes the report to `add`, a piece at a time. It names up to `listed` entries for a breakpoint.
 pub fn write<E>(grid: Grid, take draft: Draft, listed: Listed, add: fn([u8]) fails E) {
+  proved require draft.fits(grid)
+
   add(summary(grid, draft))
   for i, axis in grid.axes {
+    invariant draft.fits(grid)
+
     kept = copy draft.kept(i)
     add(
       "\n{axis.column.name} keeps {kept.size} of {axis.breakpoints.size.with_noun("breakpoint", "breakpoints")}\n"
     )
     for k, index in kept {
+      invariant draft.fits(grid) and draft.kept(i) == kept
+
       add("  {axis.column.text(axis.breakpoints[index])} ")
       if k == 0 or k == kept.size - 1 {
         add("is an end of the range\n")
@@ -58,6 +64,8 @@ pub fn write<E>(grid: Grid, take draft: Draft, listed: Listed, add: fn([u8]) fai
 }
 
 fn summary(grid: Grid, draft: Draft) -> Text {
+  proved require draft.fits(grid)
+
   table = draft.table(grid)
   value = grid.value
   sizes = table.axes.map(axis => "{axis.breakpoints.size}").join(" x ")
@@ -83,11 +91,9 @@ fn reason_text(grid: Grid, reason: Reason) -> Text {
   var text = "is kept by {reason.count.with_noun("entry", "entries")}"
   text.add(if reason.worst.size < reason.count { ", and most of all by:\n" } else { ":\n" })
   for miss in reason.worst {
-    text.add("    line {grid.lines[miss.entry]}, {point_text(grid.axes, miss.entry)}: ")
-    text.add(
-      "{halves_text(grid.value, grid.values[miss.entry])} would read {grid.value.text(miss.answer)}, "
-    )
-    text.add("off by {halves_text(grid.value, miss.error)}\n")
+    text.add("    line {miss.line}, {point_text(grid.axes, miss.entry)}: ")
+    text.add("{halves_text(grid.value, miss.value)} would read {grid.value.text(miss.answer)}, ")
+    text.add("off by {halves_text(grid.value, miss.error())}\n")
   }
 
   text
@@ -95,5 +101,7 @@ fn reason_text(grid: Grid, reason: Reason) -> Text {
 
 // Three dots stand for digits beyond the reader's unit.
 fn halves_text(column: Column, halves: Int) -> Text {
+  require halves > Int.min_value()
+
   "{if halves < 0 { "-" } else { "" }}{column.text(halves.abs() / 2)}{if halves % 2 != 0 { "..." } else { "" }}"
 }

@@ -36,16 +36,18 @@ test "a reason is just what the reader gets wrong without the breakpoint" (
   for axis in 0..grid.axes.size {
     kept = copy draft.kept(axis)
     for k in 1..kept.size - 1 {
-      var thinner = copy draft, misses = List<Miss>()
+      var thinner = copy draft, misses = List<Reading>()
       thinner.keep(grid, axis, kept.filter(index => index != kept[k]))
       table = thinner.table(grid)
       for entry, value in grid.values {
         answer = table.lookup(point_of(grid.axes, entry))
         error = (2 * Int(answer) - value).abs()
-        if error > 2 * grid.tolerance { misses.push(Miss { entry, answer, error }) }
+        if error > 2 * grid.tolerance {
+          misses.push(Reading { entry, line: grid.lines[entry], value, answer })
+        }
       }
 
-      worst = misses.sorted_by(miss => -miss.error)
+      worst = misses.sorted_by(miss => -(2 * Int(miss.answer) - miss.value).abs())
       expect reason_to_keep(grid, edit draft, axis, k, listed)
         == Reason { count: misses.size, worst: worst.first_items(listed) }
     }

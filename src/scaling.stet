@@ -1,4 +1,6 @@
 // Chooses the scale that turns values into narrow codes.
+must only panic explicitly
+
 import ./number { Halves, Units, divides }
 import ./packed { Bits, Scale }
 
@@ -73,11 +75,9 @@ pub fn Spread.worst_rounding(self, bits: Bits) -> Int {
 
 // Returns the nearest code to a value that the scale covers.
 pub inline fn code_for(scale: Scale, value: Halves) -> u32 {
-  claim if covers(scale, value) {
-    result < 1 << scale.bits
-      and result * scale.step <= scale.span()
-      and 2 * (scale.base + Int(result) * scale.step - whole_units(value)).abs() <= scale.step
-  }
+  proved require covers(scale, value)
+  claim result < 1 << scale.bits and result * scale.step <= scale.span()
+  claim 2 * (scale.base + Int(result) * scale.step - whole_units(value)).abs() <= scale.step
 
   step = u32(scale.step)
   (u32(whole_units(value) - scale.base) + step / 2) / step

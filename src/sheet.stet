@@ -22,7 +22,9 @@ pub type Sheet {
   line: Size = 0,
   row: List<Number> = [],  // The numbers of the line that's being read.
 }
-  claim @names.size != 1 and @coordinates.size == max(@names.size - 1, 0)
+  claim @names.size != 1
+    and @names.size <= axis.max_points
+    and @coordinates.size == max(@names.size - 1, 0)
   claim @values.size <= axis.max_points and @lines.size == @values.size
   claim if @names.is_empty() { @values.is_empty() }
   claim @indexes.size == @values.size * @coordinates.size and @index_of.size == @coordinates.size
@@ -149,6 +151,8 @@ fn Sheet.add_names(edit self, line: [u8]) fails Problem {
   if names.size < 2 {
     fail @problem("expected the names of at least one axis and then the value")
   }
+
+  if names.size > axis.max_points { fail @problem("a 32-bit reader can't count so many columns") }
 
   for i, name in names {
     if Number.read(name) is not none {

@@ -2,11 +2,12 @@
 //
 // Every removal is judged by the reader's own integer answers at the original grid points, so the
 // errors of the axes and of the scale can't add up unseen. Limits on error are in halves.
+must only panic explicitly
+
 import parallel
 import ./c_file
-import ./draft { Draft, all_breakpoints }
+import ./draft { Draft, all_breakpoints, covers_all, is_rising, spans }
 import ./grid { Grid }
-import ./number
 import ./packed { Bits }
 import ./scaling { Spread }
 
@@ -19,9 +20,13 @@ const widths_to_try = 6
 // Narrow codes use up tolerance that could have removed breakpoints, so it thins the table at
 // several widths, and takes the smallest result.
 pub fn thin(grid: Grid) -> Draft {
+  claim result.fits(grid)
+
   spread = Spread.of_values(grid.values)
   var widths = List<Bits>()
   for bits in 1..=spread.exact_bits() {
+    invariant every width in widths { width <= spread.exact_bits() }
+
     if bits == spread.exact_bits() or spread.worst_rounding(bits) <= 2 * grid.tolerance {
       widths.push(bits)
     }
@@ -29,11 +34,13 @@ pub fn thin(grid: Grid) -> Draft {
 
   drafts =
     parallel.map(widths.first_items(widths_to_try), bits => thin_at_width(grid, spread, bits))
-  drafts.min_by(draft => c_file.data_size(draft.table(grid)))
-    else panic("the exact width always does")
+  drafts.min_by(draft => c_file.data_size(draft.table(grid))) else never
 }
 
 fn thin_at_width(grid: Grid, spread: Spread, bits: Bits) -> Draft {
+  proved require bits <= spread.exact_bits(), every value in grid.values { spread.has(value) }
+  claim result.fits(grid)
+
   limit = 2 * grid.tolerance
   var draft = Draft(grid, spread.scale(bits))
   axes = List.filled_by(grid.axes.size, i => i).filter(i => grid.axes[i].breakpoints.size > 2)
@@ -42,48 +49,59 @@ fn thin_at_width(grid: Grid, spread: Spread, bits: Bits) -> Draft {
   // equal share of what the scale's rounding leaves.
   rounding = min(spread.worst_rounding(bits), limit)
   for turn, axis in axes {
+    invariant draft.fits(grid) and covers_all(draft.scale, grid)
+
     share = rounding + (limit - rounding) * (turn + 1) / axes.size
     _ = sweep(grid, edit draft, axis, all_breakpoints(grid.axes[axis]), share)
   }
 
   // Some won't have needed their share, so the earlier axes choose again with all that's left.
   for axis in axes.first_items(max(axes.size - 1, 0)) {
+    invariant draft.fits(grid) and covers_all(draft.scale, grid)
+
     _ = sweep(grid, edit draft, axis, all_breakpoints(grid.axes[axis]), limit)
   }
 
   prune(grid, edit draft)
-  while narrow(grid, edit draft) { prune(grid, edit draft) }
+  while narrow(grid, edit draft) {
+    invariant draft.fits(grid)
+
+    prune(grid, edit draft)
+  }
+
   draft
 }
 
 // Gives the values that remain the narrowest scale that keeps every entry within the tolerance.
 // Returns false if none is narrower than the draft's.
 fn narrow(grid: Grid, edit draft: Draft) -> Bool {
+  proved require draft.fits(grid)
+  claim draft.fits(grid)
+
+  spec before = draft
   spread = Spread.of_values(draft.survivors(grid))
   wide = draft.scale
   for bits in 1..=min(wide.bits - 1, spread.exact_bits()) {
+    invariant identical(draft, before.with_scale(draft.scale))
+
     draft.scale = spread.scale(bits)
-    if draft.all_answers(
-      grid,
-      (entry, answer) => is_near(grid, entry, answer, 2 * grid.tolerance),
-    ) {
-      return true
-    }
+    if draft.all_answers(grid, reading => reading.error() <= 2 * grid.tolerance) { return true }
   }
 
   draft.scale = wide
   false
 }
 
-inline fn is_near(grid: Grid, entry: Int, answer: i32, limit: Int) -> Bool {
-  number.distance(answer, grid.values[entry]) <= limit
-}
-
 // Removes breakpoints until each one that's left is needed. A removal on one axis changes the
 // errors on the others, so it ends only when every axis has been swept since the last one.
 fn prune(grid: Grid, edit draft: Draft) {
+  proved require draft.fits(grid)
+  claim draft.fits(grid)
+
   var axis = 0, settled = 0
   while settled < grid.axes.size {
+    invariant draft.fits(grid) and 0 <= axis < grid.axes.size
+
     has_shrunk = sweep(grid, edit draft, axis, copy draft.kept(axis), 2 * grid.tolerance)
     settled = if has_shrunk { 0 } else { settled + 1 }
     axis = (axis + 1) % grid.axes.size
@@ -93,18 +111,25 @@ fn prune(grid: Grid, edit draft: Draft) {
 // Chooses an axis's breakpoints from the candidates, by taking long strides from the first to the
 // last. If that needs fewer than the draft has, it keeps them and returns true.
 fn sweep(grid: Grid, edit draft: Draft, axis: Size, candidates: [Size], limit: Int) -> Bool {
+  proved require draft.fits(grid),
+    draft.can_keep(grid, axis, candidates),
+    spans(candidates, grid.axes[axis])
+  claim draft.fits(grid) and draft.scale == old draft.scale
+
   if draft.kept(axis).size <= 2 { return false }
   var chosen: List<Size> = [candidates[0]], at = 0, stride = 1
   while at < candidates.size - 1 {
+    invariant identical(draft, old draft) and 0 <= at < candidates.size and stride >= 1
+    invariant is_rising(chosen) and chosen[0] == 0 and chosen[chosen.size - 1] == candidates[at]
+    invariant every index in chosen { candidates.has(index) }
+
     stride = longest_stride(stride, candidates.size - 1 - at, length => {
+      invariant identical(draft, old draft)
+
+      prove length >= 1
+      prove at + length < candidates.size
       (low, high) = (candidates[at], candidates[at + length])
-      draft.all_answers_between(
-        grid,
-        axis,
-        low,
-        high,
-        (entry, answer) => is_near(grid, entry, answer, limit),
-      )
+      draft.all_answers_between(grid, axis, low, high, reading => reading.error() <= limit)
     })
 
     // A layer that was removed may not be good enough to bring back.
@@ -120,11 +145,12 @@ fn sweep(grid: Grid, edit draft: Draft, axis: Size, candidates: [Size], limit: I
 
 // Returns a length that fits, or else 0, such that one more doesn't fit or is over `most`. A try
 // costs as much as its length, and neighboring strides are alike, so it searches out from a guess.
-fn longest_stride(guess: Int, most: Int, fits: fn(Int) -> Bool) -> Int {
-  require guess >= 1, most >= 1
+inline fn longest_stride(guess: Int, most: Int, fits: fn(Int) -> Bool) -> Int {
+  require guess >= 1, 1 <= most <= 1 << 56
 
-  var good = 0, bad = most + 1, length = min(guess, most), jump = 1
+  var good: Size = 0, bad = most + 1, length = min(guess, most), jump = 1
   while bad - good > 1 {
+    if length <= good or length >= bad { length = good + (bad - good) / 2 }
     if fits(length) {
       good = length
       length += jump
@@ -133,7 +159,7 @@ fn longest_stride(guess: Int, most: Int, fits: fn(Int) -> Bool) -> Int {
       length -= jump
     }
 
-    if good < length < bad { jump *= 2 } else { length = good + (bad - good) / 2 }
+    if good < length < bad { jump *= 2 }
   }
 
   good
