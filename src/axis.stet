@@ -1,6 +1,4 @@
 // An axis of a table, and the arithmetic for interpolating along it.
-must not panic
-
 import ./number { Places, Units }
 
 // What a column of the table measures, and the unit that its integers count.

@@ -1,8 +1,6 @@
 // The last word on whether a file may be written. It reads the finished text back and asks its
 // reader about every original grid point, so nothing that chose the breakpoints or the scale is
 // trusted.
-must only panic explicitly
-
 part proofs/check
 
 import parallel

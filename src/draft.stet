@@ -3,8 +3,6 @@
 // Thinning needs the reader's answer at every original grid point, many times over. Asking the
 // reader costs a search and 2^axes cells for each. A draft interpolates a whole layer at a time,
 // and then a whole row, which comes to about one mix for each point and gives the same answers.
-must only panic explicitly
-
 part proofs/draft
 
 import ./axis { Axis, Breakpoints, Fraction, breakpoints_rise, fraction_between, mix, points }
@@ -85,6 +83,12 @@ pub spec fn Draft.can_keep(self, grid: Grid, axis: Size, indexes: [Size]) -> Boo
 
 pub spec fn Draft.with_scale(self, scale: Scale) -> Draft { Draft { ..self, scale } }
 
+pub spec fn Draft.kept_count(self) -> Int {
+  claim result >= 0
+
+  @rulers.sum(ruler => ruler.kept.size)
+}
+
 // The draft starts with every breakpoint.
 pub fn Draft.new(grid: Grid, scale: Scale) -> Draft {
   proved require covers_all(scale, grid)
@@ -115,6 +119,7 @@ pub fn Draft.keep(edit self, grid: Grid, axis: Size, kept: [Size]) {
   require kept.first() == 0, kept.last() == grid.axes[axis].breakpoints.size - 1
   proved require @fits(grid), @can_keep(grid, axis, kept), is_rising(kept)
   claim @fits(grid) and @scale == old @scale and @kept(axis) == kept
+  claim @kept_count() == (old self).kept_count() - (old self).kept(axis).size + kept.size
 
   spec before = @rulers
   proof layers_are_few(grid, axis)
@@ -153,6 +158,7 @@ fn Draft.cell_count(self, grid: Grid) -> Size {
 // `outer` numbers the original layer or row that the earlier axes have chosen.
 fn Draft.gather(self, grid: Grid, axis: Size, outer: Int, edit values: List<Halves>) {
   proved require lie_on(@rulers, grid), axis < @rulers.size, 0 <= outer < points(grid.axes, axis)
+  decreases @rulers.size - axis
   claim values.size == old values.size + cells_from(@rulers, axis)
   claim every scale: Scale {
     covers_list(scale, values)
@@ -269,6 +275,7 @@ fn Draft.walk(
   proved require heights.size == cells_from(@rulers, axis),
     scratch.size >= scratch_from(@rulers, axis)
   proved require every height in heights { height <= @scale.span() }
+  decreases @rulers.size - axis
 
   proof layer_is_inside(grid, axis, outer)
   ruler = @rulers[axis]

@@ -1,6 +1,4 @@
 // The original table, with its entries in order and its numbers in the reader's integer units.
-must only panic explicitly
-
 part proofs/grid
 
 import ./axis { Axis, Breakpoints, Column, entry_at, is_grid_point, points }

@@ -87,14 +87,16 @@ fn pack(input: Path?, options: Pack) {
     table,
   }.text()
 
-  if not check.passes(grid, text) {
-    panic("the packed table failed its check, so it wasn't written")
-  }
+  if not check.passes(grid, text) { failed_its_check() }
 
   io.save(options.out.path(), text) catch e { fail WriteFailed { message: "{e}" } }
   io.with_stdout(add => report.write(grid, draft, options.entries, add)) catch e {
     fail WriteFailed { message: "the table was saved, but its report is incomplete: {e}" }
   }
+}
+
+fn failed_its_check() -> never {
+  panic("the packed table failed its check, so it wasn't written")
 }
 
 fn read_tolerance(text: Str) -> Number {
@@ -126,6 +128,8 @@ fn read_sheet(input: Path?) -> Sheet {
 }
 
 fn ask(path: Path, coordinates: [Text]) {
+  claim never panics except ["deep recursion"]
+
   // A header may have been through a tool that changes line endings.
   header = Header.read(io.read_text(path).replace("\r\n", "\n"))
     else fail Problem { message: "that isn't a header that thin wrote, or it has been edited" }
@@ -146,6 +150,10 @@ fn report_error(exit_code: u8, message: Str) -> u8 {
 }
 
 fn main() -> u8 {
+  // Nothing crashes, here or in a library, unless thinning fails one of its two run-time checks.
+  // The recursions go one call deeper for each axis.
+  claim never panics except [failed_its_check, report.reason_to_keep, "deep recursion"]
+
   // Exit code 1 means a question that's out of range, and such a question never gets another.
   claim if run called { (result == 1) == (question.answer failed Refusal(_)) }
 

@@ -1,7 +1,5 @@
 // Decimal numbers as they're written, and the integers that stand for them on the controller.
 // Nothing here goes through a float, so a tolerance of 0.1 is exactly a tenth.
-must not panic
-
 pub const max_units = 1_000_000_000
 const max_exponent = 999  // This is well past what any float can print.
 const max_digits = 18

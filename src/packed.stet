@@ -2,8 +2,6 @@
 //
 // A cell holds a code of `bits` bits, which stands for the value base + code × step. The cells
 // are in order with the last axis changing fastest, and are packed lowest bit first.
-must only panic explicitly
-
 part proofs/packed
 
 import ./axis { Axis, Column, Position, entry_at, mix, points, whole }

@@ -1,6 +1,4 @@
 // Questions from the terminal, such as `speed=1500 pressure=2.5`.
-must only panic explicitly
-
 import ./axis { Axis }
 import ./number { Number }
 import ./packed { Table }

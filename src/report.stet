@@ -1,6 +1,4 @@
 // Says what was packed, and which entries kept each remaining breakpoint.
-must only panic explicitly
-
 import ./axis { Column }
 import ./c_file
 import ./draft { Draft, Reading }

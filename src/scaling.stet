@@ -1,6 +1,4 @@
 // Chooses the scale that turns values into narrow codes.
-must only panic explicitly
-
 import ./number { Halves, Units, divides }
 import ./packed { Bits, Scale }
 

@@ -1,7 +1,5 @@
 // The input as it's written: a line of column names, and then a line for each entry, with its
 // coordinates first and its value last.
-must only panic explicitly
-
 import csv
 import ./axis
 import ./number { Number }

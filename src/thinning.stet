@@ -2,8 +2,6 @@
 //
 // Every removal is judged by the reader's own integer answers at the original grid points, so the
 // errors of the axes and of the scale can't add up unseen. Limits on error are in halves.
-must only panic explicitly
-
 import parallel
 import ./c_file
 import ./draft { Draft, all_breakpoints, covers_all, is_rising, spans }
@@ -21,6 +19,7 @@ const widths_to_try = 6
 // several widths, and takes the smallest result.
 pub fn thin(grid: Grid) -> Draft {
   claim result.fits(grid)
+  claim terminates
 
   spread = Spread.of_values(grid.values)
   var widths = List<Bits>()
@@ -65,6 +64,7 @@ fn thin_at_width(grid: Grid, spread: Spread, bits: Bits) -> Draft {
   prune(grid, edit draft)
   while narrow(grid, edit draft) {
     invariant draft.fits(grid)
+    decreases draft.scale.bits
 
     prune(grid, edit draft)
   }
@@ -77,6 +77,7 @@ fn thin_at_width(grid: Grid, spread: Spread, bits: Bits) -> Draft {
 fn narrow(grid: Grid, edit draft: Draft) -> Bool {
   proved require draft.fits(grid)
   claim draft.fits(grid)
+  claim if result { draft.scale.bits < old draft.scale.bits }
 
   spec before = draft
   spread = Spread.of_values(draft.survivors(grid))
@@ -96,11 +97,12 @@ fn narrow(grid: Grid, edit draft: Draft) -> Bool {
 // errors on the others, so it ends only when every axis has been swept since the last one.
 fn prune(grid: Grid, edit draft: Draft) {
   proved require draft.fits(grid)
-  claim draft.fits(grid)
+  claim draft.fits(grid) and draft.scale == old draft.scale
 
   var axis = 0, settled = 0
   while settled < grid.axes.size {
-    invariant draft.fits(grid) and 0 <= axis < grid.axes.size
+    invariant draft.fits(grid) and 0 <= axis < grid.axes.size and draft.scale == old draft.scale
+    decreases (draft.kept_count(), grid.axes.size - settled)
 
     has_shrunk = sweep(grid, edit draft, axis, copy draft.kept(axis), 2 * grid.tolerance)
     settled = if has_shrunk { 0 } else { settled + 1 }
@@ -115,6 +117,11 @@ fn sweep(grid: Grid, edit draft: Draft, axis: Size, candidates: [Size], limit: I
     draft.can_keep(grid, axis, candidates),
     spans(candidates, grid.axes[axis])
   claim draft.fits(grid) and draft.scale == old draft.scale
+  claim if result {
+    draft.kept_count() < (old draft).kept_count()
+  } else {
+    identical(draft, old draft)
+  }
 
   if draft.kept(axis).size <= 2 { return false }
   var chosen: List<Size> = [candidates[0]], at = 0, stride = 1
