@@ -1,5 +1,7 @@
 // Decimal numbers as they're written, and the integers that stand for them on the controller.
 // Nothing here goes through a float, so a tolerance of 0.1 is exactly a tenth.
+part proofs/number
+
 pub const max_units = 1_000_000_000
 const max_exponent = 999  // This is well past what any float can print.
 const max_digits = 18
@@ -66,12 +68,77 @@ pub spec fn Number.is_within(self, tolerance: Number, answer: Int, places: Int) 
 
 const powers_of_ten: List<Int> = List.filled_by(max_digits + 1, n => Int(10).pow(n))
 
+// What a text says, however many digits it has: digits × 10^exponent.
+pub spec data Written { digits: Int, exponent: Int }
+
+pub spec fn written(text: [u8]) -> Written? {
+  opaque
+  start = Int(text.get(0) is some('-' | '+'))
+  end = text.find_where(byte => byte is 'e' | 'E' | 'd' | 'D') else text.size
+  mantissa = text[start..end]
+  if not is_mantissa(mantissa) or not mantissa.any(byte => byte.is_digit()) { return none }
+  power = if end == text.size { 0 } else { try parsed_int(text[end + 1..]) }
+  Written {
+    digits: if text[0] == '-' { -figures(mantissa) } else { figures(mantissa) },
+    exponent: power - decimals(mantissa),
+  }
+}
+
+spec fn is_mantissa(text: [u8]) -> Bool {
+  text.all(byte => byte.is_digit() or byte == '.') and text.count_of('.') <= 1
+}
+
+spec fn figures(mantissa: [u8]) -> Int { value_of_digits(mantissa.filter(byte => byte != '.'), 10) }
+
+spec fn decimals(mantissa: [u8]) -> Int {
+  if mantissa.find_where(byte => byte == '.') is some(point) {
+    mantissa.size - 1 - point
+  } else {
+    0
+  }
+}
+
+// Whether the two lie between the same whole numbers, counted in a unit with these places.
+pub spec fn Number.agrees_with(self, exact: Written, places: Int) -> Bool {
+  numerator = exact.digits * pow10(exact.exponent + places)
+  denominator = pow10(-(exact.exponent + places))
+  @floor(places) == numerator.floor_div(denominator)
+    and @ceiling(places) == numerator.ceil_div(denominator)
+}
+
 // Reads a number such as 12, -.5, 1.5e3 or Fortran's 1.5D+03.
 pub fn Number.read(text: [u8]) -> Number? {
+  // The result can't be told from what's written in any unit that gives it up to 16 digits, and the
+  // reader's units give it nine.
+  claim if result is some(number) {
+    written(text) is some(exact) and every places: Places {
+      if number.floor(places).abs() < 10_000_000_000_000_000 { number.agrees_with(exact, places) }
+    }
+  }
+
+  // Every number is read, unless its exponent is huge.
+  claim if written(text) is some(exact) and exact.exponent.abs() + text.size <= max_exponent {
+    result is not none
+  }
+
   var at = if text.get(0) is some('-' | '+') { 1 } else { 0 }
   var digits = 0, exponent = 0, has_digit = false, has_point = false
+  spec start = at
+  spec var dropped = 0
   while at < text.size {
+    spec mantissa = text[start..at]
+
+    invariant start <= at <= text.size and is_mantissa(mantissa)
+    invariant has_point == mantissa.has('.') and has_digit == mantissa.any(byte => byte.is_digit())
+    invariant 0 <= digits < pow10(max_digits)
+      and 0 <= dropped <= at
+      and exponent == dropped - decimals(mantissa)
+    invariant is_cut_from(digits, figures(mantissa), dropped)
+      and (dropped == 0 or digits >= pow10(max_digits - 1))
+    invariant digits < pow10(at - dropped)
+
     byte = text[at]
+    proof one_more_byte(text, start, at)
     if byte.is_digit() {
       has_digit = true
       exponent -= Int(has_point)
@@ -79,6 +146,8 @@ pub fn Number.read(text: [u8]) -> Number? {
         digits = digits * 10 + Int(byte - '0')
       } else {
         // A digit this far down only matters in that it isn't 0, so the last one records that.
+        proof dropping_a_digit(digits, figures(text[start..at]), dropped, byte - '0')
+        spec dropped += 1
         exponent += 1
         if byte != '0' and digits % 10 == 0 { digits += 1 }
       }
@@ -91,22 +160,45 @@ pub fn Number.read(text: [u8]) -> Number? {
     at += 1
   }
 
+  proof mantissa_ends(text, start, at)
   if not has_digit { return none }
   if at < text.size {
     if text[at] is not ('e' | 'E' | 'd' | 'D') { return none }
     exponent += try i32.of(try text[at + 1..].to_int())
   }
 
-  if digits == 0 { return Number { digits: 0, exponent: 0 } }
-  while digits % 10 == 0 {
-    digits /= 10
-    exponent += 1
+  spec exact = written(text) else never
+  prove exact.digits.abs() == figures(text[start..at]) and exponent == exact.exponent + dropped
+  if digits == 0 {
+    prove exact.digits == 0
+    return Number { digits: 0, exponent: 0 }
   }
 
-  Number {
+  while digits % 10 == 0 {
+    invariant 0 < digits < pow10(max_digits)
+      and exponent == exact.exponent + dropped
+      and dropped >= 0
+    invariant is_cut_from(digits, exact.digits.abs(), dropped)
+    invariant digits < pow10(at - dropped) and dropped <= at
+
+    digits /= 10
+    exponent += 1
+    spec dropped += 1
+  }
+
+  number = Number {
     digits: if text[0] == '-' { -digits } else { digits },
     exponent: try Exponent.of(exponent),
   }
+
+  prove is_cut_from(number.digits, exact.digits, dropped)
+  prove every places: Places {
+    if number.floor(places).abs() < 10_000_000_000_000_000 { number.agrees_with(exact, places) }
+  } by {
+    cut_numbers_agree(number, exact, places)
+  }
+
+  number
 }
 
 pub fn Number.sign(self) -> Int { @digits.sign() }
@@ -219,20 +311,6 @@ pub proof fn zeros_can_go(number: Number, places: Int, fewer: Int) {
     prove number.rounded(places - fewer + 1) == 10 * kept
     one_zero_can_go(number, places - fewer, kept)
   }
-}
-
-proof fn one_zero_can_go(number: Number, places: Int, kept: Int) {
-  require number.rounded(places + 1) == 10 * kept
-  claim number.rounded(places) == kept
-
-  fine = number.denominator(places + 1)
-  coarse = number.denominator(places)
-  prove 2 * (10 * kept * fine - number.numerator(places + 1)).abs() <= fine
-  prove 20 * (kept * coarse - number.numerator(places)).abs() <= coarse by {
-    cases number.exponent + places < 0
-  }
-
-  prove number.floor(places) == kept or number.floor(places) == kept - 1
 }
 
 // Writes a count of units as a decimal, with all of its places.
