@@ -14,8 +14,17 @@ pub data Axis { column: Column, breakpoints: Breakpoints }
 
 pub type Breakpoints = List<Units> where it.size > 0, every i in 1..it.size { it[i - 1] < it[i] }
 
-pub fn Axis.first(self) -> Units { @breakpoints[0] }
-pub fn Axis.last(self) -> Units { @breakpoints[@breakpoints.size - 1] }
+pub fn Axis.first(self) -> Units {
+  claim @breakpoints.first() == result
+
+  @breakpoints[0]
+}
+
+pub fn Axis.last(self) -> Units {
+  claim @breakpoints.last() == result
+
+  @breakpoints[@breakpoints.size - 1]
+}
 
 pub spec fn Axis.covers(self, coordinate: Int) -> Bool {
   @breakpoints[0] <= coordinate <= @breakpoints[@breakpoints.size - 1]

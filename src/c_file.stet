@@ -133,6 +133,8 @@ fn add_array(edit text: Text, item_type: IntegerType, name: Str, size: Size, ite
 // Returns none unless the text is just what `Header.text` writes, since an edited reader might give
 // other answers than ours.
 pub fn Header.read(text: Str) -> Header? {
+  claim if result is some(header) { header.text() == text }
+
   (comments, some(code)) = text.cut_text("\n#ifndef ") else return none
   (upper, _) = code.cut_text("_THIN_TABLE\n")
   prefix = upper.lower_ascii()

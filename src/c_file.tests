@@ -52,3 +52,19 @@ test "a damaged header is refused, or is still a table that answers" (position: 
 
 expect prefix_for("out/Pump 7.table.h") == "pump_7" and prefix_for("flow") == "flow"
 expect prefix_for("7.h") == "table_7" and prefix_for("a.b/.h") == "table_"
+
+test "a header whose parts disagree is refused" {
+  (part, edited) = each(
+    ("200, 85, 3,", "200, 85,"),
+    ("200, 85, 3,", "200, 85, 3, 0,"),
+    ("  2, 3,\n", "  2, 4,\n"),
+    ("0, 300, -4, 0, 100,", "0, 300, 0, 0, 100,"),
+    ("PUMP_STEP 10", "PUMP_STEP 0"),
+    ("PUMP_STEP 10", "PUMP_STEP 2000000000"),
+    ("PUMP_AXES 2", "PUMP_AXES 3"),
+    ("int16_t pump_breakpoints", "int8_t pump_breakpoints"),
+  )
+
+  expect sample().text().contains(part)
+  expect Header.read(sample().text().replace(part, edited)) is none
+}

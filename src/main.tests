@@ -1,6 +1,6 @@
 // These tests run the real main on a simulated machine.
 import server/scenarios {
-  CommandResult, check_all_or_nothing, check_concurrent, read_file, run_command,
+  CommandResult, check_all_or_nothing, check_concurrent, read_file, run_command, write_file,
 }
 
 // The flow is straight but for a corner at a speed of 300.
@@ -48,6 +48,10 @@ test "a mistake is refused, and the files stay as they were" with scenarios {
       == refusal(2, "--tolerance: expected a number that's 0 or more, but found -1")
     expect run_command("pack pump.csv -t 1 -o old.h --places speed")
       == refusal(2, "--places: expected NAME=N, once for a column, but found speed")
+    expect run_command("pack pump.csv -t 1 -o old.h --places speed=1 --places speed=2")
+      == refusal(2, "--places: expected NAME=N, once for a column, but found speed=2")
+    expect run_command("pack - -t 1 -o old.h", input: "x,v\n1,2\n1.0,3\n")
+      == refusal(2, "line 3: line 2 already has x=1")
     expect run_command("pack - -t 1 -o old.h", input: "x,v\n1,2\n3,oops\n")
       == refusal(2, "line 3: v isn't a number: \"oops\"")
     expect run_command("pack pump.csv -t 1 -o missing/a.h").exit_code == 3
@@ -105,5 +109,23 @@ test "a packed table answers inside its range, and refuses outside it" with scen
     expect run_command("ask a.h speed=100") == refusal(2, "expected speed=NUMBER pressure=NUMBER")
     expect run_command("ask old.h speed=100")
       == refusal(2, "that isn't a header that thin wrote, or it has been edited")
+  })
+}
+
+test "every line of the input counts, whatever its ending" with scenarios {
+  with_tool(() => {
+    input = each("x v\n0 0\n1 5\n2 7", "\u{feff}x v\r\n0 0\r\n1 5\r\n2 7\r\n")
+    expect run_command("pack - -t 0 -o a.h", input: input).exit_code == 0
+    for (x, value) in [(0, 0), (1, 5), (2, 7)] {
+      expect run_command("ask a.h x={x}") == CommandResult { stdout: "{value}\n" }
+    }
+  })
+}
+
+test "a header still answers once its line endings have been changed" with scenarios {
+  with_tool(() => {
+    expect run_command("pack pump.csv -t 0 -o a.h").exit_code == 0
+    write_file("b.h", (read_file("a.h") else "").replace("\n", "\r\n"))
+    expect run_command("ask b.h speed=400 pressure=2") == CommandResult { stdout: "28.5\n" }
   })
 }

@@ -201,7 +201,11 @@ pub fn Number.read(text: [u8]) -> Number? {
   number
 }
 
-pub fn Number.sign(self) -> Int { @digits.sign() }
+pub fn Number.sign(self) -> Int {
+  claim result == Int(@digits > 0) - Int(@digits < 0)
+
+  @digits.sign()
+}
 
 // Returns the fewest places that hold the number exactly, which is negative for 1200.
 pub fn Number.places_needed(self) -> Places { -@exponent }

@@ -40,7 +40,11 @@ pub fn Spread.of_values(values: [Halves]) -> Spread {
   Spread { low, high, divisor: max(divisor, 1) }
 }
 
-inline fn whole_units(value: Halves) -> Units { Int(value) >> 1 }
+inline fn whole_units(value: Halves) -> Units {
+  claim 2 * result <= value <= 2 * result + 1
+
+  Int(value) >> 1
+}
 
 // Returns the width that holds every value to the unit. More bits than this gain nothing.
 pub fn Spread.exact_bits(self) -> Bits {

@@ -74,6 +74,7 @@ pub fn Sheet.add_line(edit self, line: [u8]) fails Problem {
   // Each line after the names is one more entry, unless it's blank or a comment, or is refused.
   spec before = old self
   claim @values.size == before.values.size + Int(succeeds and before.is_entry(line))
+  claim if succeeds { @line == before.line + 1 }
 
   // The entry has the line's own numbers, one for each column.
   spec cells = before.cells_in(line.trim())
