@@ -4,6 +4,7 @@
 Answers are compared with the input's own text as exact fractions, by code that shares nothing
 with the program.
 """
+import bisect
 import itertools
 import math
 import os
@@ -19,6 +20,7 @@ from fractions import Fraction
 PROGRAM = os.environ["PROGRAM"]
 STRICT = ["-std=c99", "-pedantic", "-Wall", "-Wextra", "-Wshadow", "-Werror"]
 UNTOUCHED = 123456789
+widths_tried = set()
 
 # Prints the status and the answer for each question on standard input.
 DRIVER = """
@@ -58,6 +60,44 @@ def ask_c(questions):
     return replies
 
 
+def check_interpolation(header):
+    """The proofs are about the command's reader, so this holds the C one to the same claims."""
+
+    def array(name):
+        return [int(n) for n in re.search(r"t_%s\[\] = \{(.*?)\}" % name, header, re.S)[1].split(",")[:-1]]
+
+    bits, base, step = (int(re.search(r"#define T_%s \(?(-?\d+)" % name, header)[1]) for name in ["BITS", "BASE", "STEP"])
+    breakpoints = iter(array("breakpoints"))
+    axes = [list(itertools.islice(breakpoints, size)) for size in array("sizes")]
+    cells = int.from_bytes(bytes(array("cells")), "little")
+    values = {
+        point: base + step * (cells >> (cell * bits) & (2**bits - 1))
+        for cell, point in enumerate(itertools.product(*axes))
+    }
+
+    def weights_around(axis, x):
+        high = bisect.bisect_left(axis, x)
+        if axis[high] == x:
+            return [(x, 1)]
+        along = Fraction(x - axis[high - 1], axis[high] - axis[high - 1])
+        return [(axis[high - 1], 1 - along), (axis[high], along)]
+
+    def coordinate_on(axis):
+        beside_a_breakpoint = min(max(random.choice(axis) + random.randint(-1, 1), axis[0]), axis[-1])
+        return random.choice([beside_a_breakpoint, random.randint(axis[0], axis[-1])])
+
+    rounding = len(axes) * (Fraction(1, 2) + Fraction((2**bits - 1) * step, 2**31))
+    questions = [list(map(coordinate_on, axes)) for _ in range(300)]
+    for question, (status, answer) in zip(questions, ask_c(questions)):
+        corners = [tuple(zip(*corner)) for corner in itertools.product(*map(weights_around, axes, question))]
+        around = [values[point] for point, _ in corners]
+        exact = sum(values[point] * math.prod(weights) for point, weights in corners)
+        assert status == 0 and min(around) <= answer <= max(around), (question, answer)
+        assert abs(answer - exact) <= rounding, (question, answer, float(exact))
+
+    widths_tried.add(bits)
+
+
 def try_table(axes, value_at, tolerance):
     rows = [[str(x) for x in point] + [str(value_at(*point))] for point in itertools.product(*axes)]
     random.shuffle(rows)
@@ -88,6 +128,8 @@ def try_table(axes, value_at, tolerance):
     for question, (status, answer) in zip(questions, ask_c(questions)):
         words = ["%s=%s" % (name, x * Decimal(unit)) for name, x, unit in zip(names, question, written_units)]
         assert status == 0 and Fraction(run(PROGRAM, "ask", "t.h", *words)) == answer * answer_unit, words
+
+    check_interpolation(header)
 
 
 def pump(speed, pressure, heat):
@@ -123,6 +165,15 @@ def main():
     widest = [-999999999, -5, 0, 1, 77, 4000, 999999998, 999999999]
     for size in [1, 100, 10**4, 10**6, 10**8, 999999999]:
         try_table([widest, widest], lambda *_: random.randint(-size, size), "0")
+
+    # Every width that there is. Three values that share no step make sure of it.
+    for bits in range(1, 32):
+        low = -min(2 ** (bits - 1), 999999999)
+        high = min(low + 2**bits - 1, 999999999)
+        fixed = {(-7, 0): low, (-7, 3): low + 1, (-7, 100): high}
+        try_table([[-7, 0, 5], [0, 3, 100]], lambda *point: fixed.get(point, random.randint(low, high)), "0")
+
+    assert widths_tried == set(range(1, 32)), widths_tried
 
 
 main()

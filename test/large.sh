@@ -22,3 +22,11 @@ grep -q '^x keeps 3 of' report
 
 # Without the corner, only the ends would be right, and the last four before the end, by rounding.
 grep -q '^  123456 is kept by 999,994 entries' report
+
+# Running out of stack isn't ruled out by proof, and the recursions go one call deeper for each axis.
+awk 'BEGIN {
+  for (i = 0; i < 10000; i++) { names = names "x" i " "; zeros = zeros "0 " }
+  print names "y v"
+  for (y = 0; y < 4; y++) print zeros y, y * y
+}' | "$PROGRAM" pack - -t 0 -o deep.h > report
+grep -q '^y keeps 4 of 4' report
