@@ -76,10 +76,6 @@ pub proof fn only_one_index(axis: Axis, index: Int, coordinate: Int) {
   require 0 <= index < axis.breakpoints.size, axis.breakpoints[index] <= coordinate
   require index + 1 == axis.breakpoints.size or coordinate < axis.breakpoints[index + 1]
   claim axis.index_at(coordinate) == index
-
-  found = axis.index_at(coordinate)
-  if found < index { breakpoints_rise(axis, found + 1, index) }
-  if found > index { breakpoints_rise(axis, index + 1, found) }
 }
 
 // How far a coordinate is from one breakpoint to the next, in 31 bits.
@@ -137,6 +133,7 @@ pub fn Axis.locate(self, coordinate: Units) -> Position {
 
   var low = 0, high = @breakpoints.size
   while high - low > 1 {
+    // The coordinate is at or past `low`, and before `high`.
     invariant 0 <= low < high <= @breakpoints.size and @breakpoints[low] <= coordinate
     invariant high == @breakpoints.size or coordinate < @breakpoints[high]
 

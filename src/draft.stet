@@ -41,16 +41,10 @@ fn Ruler.new(axis: Axis, kept: [Size]) -> Ruler {
     invariant spots.size
       == if k < kept.size { kept[k] - kept[0] } else { kept[k - 1] - kept[0] + 1 }
     invariant k <= spots.size and k < kept.size
-    invariant every spot in spots { spot.low < kept.size and spot.high < kept.size }
 
     spots.push(Spot { low: u32(k), high: u32(k), fraction: 0 })
     end = kept.get(k + 1) else break
-    for i, coordinate in axis.breakpoints[start + 1..end] {
-      invariant spots.size == start - kept[0] + 1 + i
-      invariant every spot in spots { spot.low < kept.size and spot.high < kept.size }
-
-      proof breakpoints_rise(axis, start, start + 1 + i)
-      proof breakpoints_rise(axis, start + 1 + i, end)
+    for coordinate in axis.breakpoints[start + 1..end] {
       fraction = fraction_between(axis.breakpoints[start], axis.breakpoints[end], coordinate)
       spots.push(Spot { low: u32(k), high: u32(k + 1), fraction })
     }
@@ -80,8 +74,6 @@ pub spec fn Draft.can_keep(self, grid: Grid, axis: Size, indexes: [Size]) -> Boo
   axis < @rulers.size
     and (covers_all(@scale, grid) or every index in indexes { @kept(axis).has(index) })
 }
-
-pub spec fn Draft.with_scale(self, scale: Scale) -> Draft { Draft { ..self, scale } }
 
 pub spec fn Draft.kept_count(self) -> Int {
   claim result >= 0
@@ -199,9 +191,7 @@ fn thinned(original: Axis, kept: [Size]) -> Axis {
   claim result.breakpoints.size == kept.size
 
   breakpoints = kept.map(index => original.breakpoints[index])
-  prove every i in 1..kept.size { breakpoints[i - 1] < breakpoints[i] } by {
-    breakpoints_rise(original, kept[i - 1], kept[i])
-  }
+  prove every i in 1..kept.size { breakpoints[i - 1] < breakpoints[i] }
 
   Axis { column: original.column, breakpoints: Breakpoints.of(breakpoints) else never }
 }

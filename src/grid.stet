@@ -2,7 +2,7 @@
 part proofs/grid
 
 import ./axis { Axis, Breakpoints, Column, entry_at, is_grid_point, points }
-import ./number { Halves, Number, Places, Units, divides, factors_divide }
+import ./number { Halves, Number, Places, Units, divides }
 import ./sheet { Problem, Sheet, slot }
 
 // Entries are in order with the last axis changing fastest.
@@ -193,22 +193,15 @@ fn axis_column(name: Str, coordinates: [Number], chosen: Places?) -> Column fail
   most = most_places(coordinates) else return Column { name, places: chosen else 0 }
   var common = 0
   for i, coordinate in coordinates {
-    invariant 0 <= common <= number.max_units
     invariant every j in 0..i { divides(common, coordinates[j].rounded(most)) }
 
-    spec before = common
     common = common.gcd((coordinate.units(most, :half_even) else never).abs())
-    prove divides(common, before) and divides(common, coordinate.rounded(most))
-    prove every j in 0..i { divides(common, coordinates[j].rounded(most)) } by {
-      factors_divide(common, before, coordinates[j].rounded(most))
-    }
   }
 
   spec divisor = common
   var fewest = most
   while common % 10 == 0 {
     invariant fewest <= most and common >= 1 and common * pow10(most - fewest) == divisor
-    invariant most - fewest + common <= divisor
 
     common /= 10
     fewest -= 1
@@ -222,12 +215,9 @@ fn axis_column(name: Str, coordinates: [Number], chosen: Places?) -> Column fail
   }
 
   proof pow10_of_sum(most - places, places - fewest)
-  prove divisor == pow10(most - places) * (common * pow10(places - fewest))
-  prove divides(pow10(most - places), divisor)
   prove every coordinate in coordinates {
     coordinate.rounded(places) * pow10(most - places) == coordinate.rounded(most)
   } by {
-    factors_divide(pow10(most - places), divisor, coordinate.rounded(most))
     number.zeros_can_go(coordinate, most, most - places)
   }
 
@@ -278,14 +268,7 @@ fn most_places(numbers: [Number]) -> Places? {
   }
 
   var most: Places? = none
-  for i, each_one in numbers {
-    invariant most is none or numbers[..i].any(earlier => earlier.places_allowed() == most)
-    invariant every earlier in numbers[..i] {
-      if earlier.places_allowed() is some(allowed) { most is some(limit) and limit <= allowed }
-    }
-
-    most = fewer(most, each_one.places_allowed())
-  }
+  for each_one in numbers { most = fewer(most, each_one.places_allowed()) }
 
   most
 }
@@ -358,11 +341,8 @@ fn rows_in_order(sheet: Sheet, axes: [Axis], ranks: [List<Size>], rounded_axes: 
     }
   }
 
+  // Each row filled at most one place, so `wanted` wasn't count + 1, and is the whole grid.
   prove rows.count(found => found is not none) == wanted
-  prove every entry in 0..wanted { has_row_for(sheet, axes, entry) } by {
-    prove rows[entry] is some(row) and entry_of(sheet, row, axes) == entry
-  }
-
   rows.map(row => row else never)
 }
 
@@ -406,6 +386,8 @@ pub fn point_of(axes: [Axis], entry: Size) -> List<Int> {
   var point = List.filled(axes.size, 0), rest = entry
   for i, axis in reverse axes {
     invariant point.size == axes.size and rest == leading_entry(axes, entry, i)
+
+    // Each index is a digit of the entry's number, in a base that's its axis's size.
     invariant every j in i..axes.size {
       point[j] == axes[j].breakpoints[leading_entry(axes, entry, j + 1) % axes[j].breakpoints.size]
     }

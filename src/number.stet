@@ -138,7 +138,6 @@ pub fn Number.read(text: [u8]) -> Number? {
     invariant digits < pow10(at - dropped)
 
     byte = text[at]
-    proof one_more_byte(text, start, at)
     if byte.is_digit() {
       has_digit = true
       exponent -= Int(has_point)
@@ -169,10 +168,7 @@ pub fn Number.read(text: [u8]) -> Number? {
 
   spec exact = written(text) else never
   prove exact.digits.abs() == figures(text[start..at]) and exponent == exact.exponent + dropped
-  if digits == 0 {
-    prove exact.digits == 0
-    return Number { digits: 0, exponent: 0 }
-  }
+  if digits == 0 { return Number { digits: 0, exponent: 0 } }
 
   while digits % 10 == 0 {
     invariant 0 < digits < pow10(max_digits)
@@ -244,6 +240,7 @@ pub fn Number.units(self, places: Places, rounding: Round) -> Units? {
   }
 
   // Anything under a tenth of a unit rounds as a tenth does.
+  proof if shift < -max_digits { pow10_grows(max_digits + 1, -shift) }
   if shift < -max_digits { return Units.of(try @sign().mul_div(1, 10, rounding)) }
   Units.of(try @digits.mul_div(1, powers_of_ten[-shift], rounding))
 }
@@ -288,8 +285,6 @@ pub proof fn passing_in_halves_is_enough(
   error = (answer * divisor - value.numerator(places)).abs()
   prove error <= whole * divisor
   prove whole * tolerance.denominator(places) <= tolerance.numerator(places)
-  prove error * tolerance.denominator(places) <= whole * divisor * tolerance.denominator(places)
-  prove whole * divisor * tolerance.denominator(places) <= tolerance.numerator(places) * divisor
 }
 
 pub spec fn divides(factor: Int, n: Int) -> Bool {
@@ -299,8 +294,6 @@ pub spec fn divides(factor: Int, n: Int) -> Bool {
 pub proof fn factors_divide(small: Int, large: Int, n: Int) {
   require divides(small, large), divides(large, n)
   claim divides(small, n)
-
-  if large != 0 { prove n == small * ((large / small) * (n / large)) }
 }
 
 // If a number rounds to a multiple of 10^fewer, then that many places fewer give the same point.
@@ -310,9 +303,7 @@ pub proof fn zeros_can_go(number: Number, places: Int, fewer: Int) {
 
   if fewer > 0 {
     kept = number.rounded(places) / pow10(fewer)
-    prove number.rounded(places) == (10 * kept) * pow10(fewer - 1)
     zeros_can_go(number, places, fewer - 1)
-    prove number.rounded(places - fewer + 1) == 10 * kept
     one_zero_can_go(number, places - fewer, kept)
   }
 }

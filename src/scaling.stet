@@ -20,19 +20,22 @@ pub fn Spread.of_values(values: [Halves]) -> Spread {
 
   first = whole_units(values[0])
   var low = first, high = first, divisor = 0
-  for i, value in values {
+  for value in values {
     invariant -number.max_units <= low <= first <= high <= number.max_units
     invariant 0 <= divisor <= 2 * number.max_units
     invariant divides(divisor, first - low) and divides(divisor, high - first)
-    invariant every earlier in values[..i] { 2 * low <= earlier <= 2 * high + 1 }
 
-    spec before = (divisor, first - low, high - first)
+    spec (earlier, below, above) = (divisor, first - low, high - first)
     units = whole_units(value)
     low = min(low, units)
     high = max(high, units)
     if divisor != 1 { divisor = divisor.gcd((units - first).abs()) }
-    proof number.factors_divide(divisor, before.0, before.1)
-    proof number.factors_divide(divisor, before.0, before.2)
+
+    // The new divisor is a factor of the earlier one, so it still lands on both ends.
+    proof {
+      number.factors_divide(divisor, earlier, below)
+      number.factors_divide(divisor, earlier, above)
+    }
   }
 
   prove divisor == 0 or high - low == divisor * ((first - low) / divisor + (high - first) / divisor)

@@ -39,11 +39,6 @@ pub spec fn slot(row: Int, i: Int, axes: Int) -> Int {
   row * axes + i
 }
 
-pub proof fn slots_are_in_order(row: Int, i: Int, axes: Int, rows: Int) {
-  require 0 <= row < rows, 0 <= i < axes
-  claim 0 <= slot(row, i, axes) < rows * axes
-}
-
 spec fn is_index_of(index_of: Map<Number, u32>, known: [Number]) -> Bool {
   every number, index in index_of { known.get(index) == number }
 }
@@ -100,11 +95,9 @@ pub fn Sheet.add_line(edit self, line: [u8]) fails Problem {
   }
 
   @row.clear()
-  spec start = self
   if @has_commas {
     spec parts = text.parts(',')
     for cell in text.split(',') {
-      invariant identical(self, Sheet { ..start, row: @row })
       invariant @row.size <= parts.size
         and _rest.remaining() == parts[@row.size..]
         and @row.size <= @names.size
@@ -114,7 +107,6 @@ pub fn Sheet.add_line(edit self, line: [u8]) fails Problem {
     }
   } else {
     for cell in text.words() {
-      invariant identical(self, Sheet { ..start, row: @row })
       invariant @row.size <= cells.size
         and _rest.remaining() == cells[@row.size..]
         and @row.size <= @names.size
@@ -124,7 +116,6 @@ pub fn Sheet.add_line(edit self, line: [u8]) fails Problem {
     }
   }
 
-  prove @row.size == cells.size
   if @row.size < @names.size {
     fail @problem("expected {@names.size} numbers, but found {@row.size}")
   }

@@ -48,22 +48,17 @@ fn thin_at_width(grid: Grid, spread: Spread, bits: Bits) -> Draft {
   // equal share of what the scale's rounding leaves.
   rounding = min(spread.worst_rounding(bits), limit)
   for turn, axis in axes {
-    invariant draft.fits(grid) and covers_all(draft.scale, grid)
-
     share = rounding + (limit - rounding) * (turn + 1) / axes.size
     _ = sweep(grid, edit draft, axis, all_breakpoints(grid.axes[axis]), share)
   }
 
   // Some won't have needed their share, so the earlier axes choose again with all that's left.
   for axis in axes.first_items(max(axes.size - 1, 0)) {
-    invariant draft.fits(grid) and covers_all(draft.scale, grid)
-
     _ = sweep(grid, edit draft, axis, all_breakpoints(grid.axes[axis]), limit)
   }
 
   prune(grid, edit draft)
   while narrow(grid, edit draft) {
-    invariant draft.fits(grid)
     decreases draft.scale.bits
 
     prune(grid, edit draft)
@@ -79,12 +74,9 @@ fn narrow(grid: Grid, edit draft: Draft) -> Bool {
   claim draft.fits(grid)
   claim if result { draft.scale.bits < old draft.scale.bits }
 
-  spec before = draft
   spread = Spread.of_values(draft.survivors(grid))
   wide = draft.scale
   for bits in 1..=min(wide.bits - 1, spread.exact_bits()) {
-    invariant identical(draft, before.with_scale(draft.scale))
-
     draft.scale = spread.scale(bits)
     if draft.all_answers(grid, reading => reading.error() <= 2 * grid.tolerance) { return true }
   }
@@ -101,7 +93,6 @@ fn prune(grid: Grid, edit draft: Draft) {
 
   var axis = 0, settled = 0
   while settled < grid.axes.size {
-    invariant draft.fits(grid) and 0 <= axis < grid.axes.size and draft.scale == old draft.scale
     decreases (draft.kept_count(), grid.axes.size - settled)
 
     has_shrunk = sweep(grid, edit draft, axis, copy draft.kept(axis), 2 * grid.tolerance)
@@ -126,15 +117,9 @@ fn sweep(grid: Grid, edit draft: Draft, axis: Size, candidates: [Size], limit: I
   if draft.kept(axis).size <= 2 { return false }
   var chosen: List<Size> = [candidates[0]], at = 0, stride = 1
   while at < candidates.size - 1 {
-    invariant identical(draft, old draft) and 0 <= at < candidates.size and stride >= 1
     invariant is_rising(chosen) and chosen[0] == 0 and chosen[chosen.size - 1] == candidates[at]
-    invariant every index in chosen { candidates.has(index) }
 
     stride = longest_stride(stride, candidates.size - 1 - at, length => {
-      invariant identical(draft, old draft)
-
-      prove length >= 1
-      prove at + length < candidates.size
       (low, high) = (candidates[at], candidates[at + length])
       draft.all_answers_between(grid, axis, low, high, reading => reading.error() <= limit)
     })

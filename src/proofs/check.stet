@@ -28,9 +28,7 @@ proof fn row_is_answered(grid: Grid, table: Table, sheet: Sheet, tolerance: Numb
 
   point = point_in(sheet, row, grid.axes)
   entry = entry_of(sheet, row, grid.axes)
-  prove answer_at(grid, table, entry) is not none
   axis.entries_differ(grid.axes, point, point_of(grid.axes, entry), grid.axes.size)
-  prove point_of(grid.axes, entry) == point
   prove point_in(sheet, row, table.axes) == point
   if answer_at(grid, table, entry) is some(answer) {
     number.passing_in_halves_is_enough(sheet.values[row], tolerance, answer, grid.value.places)

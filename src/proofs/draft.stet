@@ -66,8 +66,6 @@ proof fn scratch_is_small(rulers: [Ruler], grid: Grid) {
 proof fn layers_are_few(grid: Grid, i: Int) {
   require 0 <= i < grid.axes.size
   claim grid.axes[i].breakpoints.size <= points(grid.axes, i + 1) <= grid.values.size <= 1 << 30
-
-  axis.points_grow(grid.axes, i + 1, grid.axes.size)
 }
 
 proof fn layer_is_inside(grid: Grid, i: Int, outer: Int) {
@@ -89,7 +87,6 @@ proof fn all_are_covered(rulers: [Ruler], grid: Grid, scale: Scale, i: Int, oute
   claim is_covered(rulers, grid, scale, i, outer)
 
   if i < rulers.size {
-    layer_is_inside(grid, i, outer)
     first = outer * grid.axes[i].breakpoints.size
     prove every index in rulers[i].kept {
       is_covered(rulers, grid, scale, i + 1, first + index)

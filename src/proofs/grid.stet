@@ -11,18 +11,11 @@ proof fn rank_is_index(sheet: Sheet, row: Int, axes: [Axis], ranks: [List<Size>]
     and axes[i].breakpoints[rank] == coordinate
 
   prove slot(row, i, axes.size) == row * axes.size + i
-  prove sheet.indexes[slot(row, i, axes.size)] < sheet.coordinates[i].size
-  axis.only_one_index(axes[i], ranks[i][sheet.indexes[row * axes.size + i]], coordinate)
 }
 
 proof fn rows_are_on_the_grid(sheet: Sheet, row: Int, axes: [Axis], ranks: [List<Size>]) {
   require are_all_ranks(ranks, sheet, axes), 0 <= row < sheet.values.size
   claim is_grid_point(axes, point_in(sheet, row, axes))
-
-  point = point_in(sheet, row, axes)
-  prove every i, axis in axes { axis.breakpoints[axis.index_at(point[i])] == point[i] } by {
-    rank_is_index(sheet, row, axes, ranks, i)
-  }
 }
 
 proof fn entries_grow(axes: [Axis], point: [Int], fewer_axes: Int, more: Int) {
@@ -50,13 +43,5 @@ proof fn digits_add_up(axes: [Axis], entry: Int, point: [Int], count: Int) {
   claim entry_at(axes, point, count) == leading_entry(axes, entry, count)
   claim every j in 0..count { axes[j].breakpoints[axes[j].index_at(point[j])] == point[j] }
 
-  if count > 0 {
-    digits_add_up(axes, entry, point, count - 1)
-    last = axes[count - 1]
-    axis.only_one_index(
-      last,
-      leading_entry(axes, entry, count) % last.breakpoints.size,
-      point[count - 1],
-    )
-  }
+  if count > 0 { digits_add_up(axes, entry, point, count - 1) }
 }

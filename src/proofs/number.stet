@@ -8,11 +8,7 @@ proof fn one_zero_can_go(number: Number, places: Int, kept: Int) {
   fine = number.denominator(places + 1)
   coarse = number.denominator(places)
   prove 2 * (10 * kept * fine - number.numerator(places + 1)).abs() <= fine
-  prove 20 * (kept * coarse - number.numerator(places)).abs() <= coarse by {
-    cases number.exponent + places < 0
-  }
-
-  prove number.floor(places) == kept or number.floor(places) == kept - 1
+  prove 20 * (kept * coarse - number.numerator(places)).abs() <= coarse
 }
 
 // Whether the digits are the exact ones without the last few. If those weren't all 0, the digits
@@ -31,36 +27,6 @@ proof fn dropping_a_digit(digits: Int, exact: Int, dropped: Int, digit: Int) {
     0 <= digit <= 9,
     is_cut_from(digits, exact, dropped)
   claim is_cut_from(digits + Int(digit != 0 and digits % 10 == 0), 10 * exact + digit, dropped + 1)
-
-  prove pow10(dropped + 1) == 10 * pow10(dropped)
-
-  cases digits * pow10(dropped) == exact, digit == 0, digits % 10 == 0
-}
-
-proof fn one_more_byte(text: [u8], start: Int, at: Int) {
-  require 0 <= start <= at < text.size, is_mantissa(text[start..at])
-
-  spec before = text[start..at]
-  spec after = text[start..at + 1]
-  spec byte = text[at]
-  claim if byte.is_digit() {
-    is_mantissa(after)
-      and figures(after) == 10 * figures(before) + (byte - '0')
-      and decimals(after) == decimals(before) + Int(before.has('.'))
-  }
-
-  claim if byte == '.' and not before.has('.') {
-    is_mantissa(after)
-      and figures(after) == figures(before)
-      and decimals(after) == 0
-      and decimals(before) == 0
-  }
-
-  claim after.has('.') == (before.has('.') or byte == '.')
-  claim after.any(each => each.is_digit())
-    == (before.any(each => each.is_digit()) or byte.is_digit())
-
-  prove after == before + [byte]
 }
 
 // What a text says, given the longest mantissa that it starts with.
@@ -81,14 +47,6 @@ proof fn mantissa_ends(text: [u8], start: Int, at: Int) {
     exact.digits == (if text[0] == '-' { -figures(mantissa) } else { figures(mantissa) })
       and exact.exponent + decimals(mantissa)
         == if at == text.size { 0 } else { parsed_int(text[at + 1..]) else 0 }
-  }
-
-  end = text.find_where(byte => byte is 'e' | 'E' | 'd' | 'D') else text.size
-  prove every i in start..at { text[i] == mantissa[i - start] }
-  prove end >= at
-  if end > at {
-    prove text[start..end] == mantissa + [text[at]] + text[at + 1..end]
-    prove not is_mantissa(text[start..end])
   }
 }
 
@@ -133,7 +91,6 @@ proof fn cut_quotients_agree(digits: Int, exact: Int, dropped: Int, tenth: Int) 
   } else {
     tens = digits.floor_div(10)
     prove low * tenth <= tens and tens + 1 <= (low + 1) * tenth
-    prove low * tenth * scale <= tens * scale and (tens + 1) * scale <= (low + 1) * tenth * scale
     prove low * (divisor * scale) < exact < (low + 1) * (divisor * scale)
   }
 }

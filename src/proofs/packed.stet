@@ -37,7 +37,6 @@ proof fn strides_are_short(table: Table, i: Int) {
   claim stride_of(axes, i, axes.size) <= axis.max_points
 
   stride_widens(axes, i, axes.size)
-  points_are_few(table, axes.size)
 }
 
 proof fn moving_a_coordinate(axes: [Axis], point: [Int], i: Int, to: Int, count: Int) {
@@ -65,6 +64,7 @@ proof fn neighbors_are_a_stride_apart(table: Table, point: [Int], i: Int) {
     or entry_at(axes, point.with_item_at(i, high), axes.size)
       == cell + stride_of(axes, i + 1, axes.size)
 
+  // The lower neighbor has the same index as the point, and the higher one has the next.
   moving_a_coordinate(axes, point, i, low, axes.size)
   moving_a_coordinate(axes, point, i, high, axes.size)
   if low != high {
@@ -98,8 +98,6 @@ proof fn one_mix(
   left_out = along * whole - fraction * width
   rounding = mixed * whole - low * (whole - fraction) - high * fraction
   prove 0 <= left_out < width
-  prove (mixed * width - (width - along) * low - along * high) * whole
-    == rounding * width - left_out * (high - low)
   prove (rounding * width).abs() <= whole / 2 * width
   prove (left_out * (high - low)).abs() <= span * width
 }
@@ -119,10 +117,6 @@ proof fn errors_add(
   require low.abs() * whole <= count * each * weight, high.abs() * whole <= count * each * weight
   claim (own * weight + (width - along) * low + along * high).abs() * whole
     <= (count + 1) * each * (width * weight)
-
-  prove (own * weight).abs() * whole <= each * width * weight
-  prove ((width - along) * low).abs() * whole <= (width - along) * (count * each * weight)
-  prove (along * high).abs() * whole <= along * (count * each * weight)
 }
 
 proof fn mixing_stays_near(
@@ -151,6 +145,7 @@ proof fn mixing_stays_near(
 
   claim table.is_near_exact(point, i + 1, base + mixed)
 
+  // Both sides have the same total weight, so their errors can be added.
   weight_ignores_later_axes(table, point, below, i)
   weight_ignores_later_axes(table, point, above, i)
   along = point[i] - start
