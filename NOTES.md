@@ -16,11 +16,12 @@ SPEC.md leaves these open. Each has the answer that the program takes today.
 4. No breakpoint stays without a reason: the entries that the report names really would be out of tolerance without it.
 5. The reader on my controller uses only integers, and gives the answers that the command checked.
 6. A table with a gap, a repeat or a bad number is refused, and a run that fails never damages a file of mine.
+7. Between breakpoints, an answer is the straight line through the cells around it, but for rounding, and is never above or below them all.
 
 ## Other rules
 - The search is greedy. No one breakpoint can be removed from the result, but a smaller table may exist.
 - A survivor keeps its own value, rounded to the scale. It is never moved to fit its neighbors, so noise near the size of the tolerance keeps most breakpoints.
-- Between original grid points the reader interpolates, and nothing is promised about its error there.
+- Between original grid points the tolerance isn't promised, since the table doesn't say what's true there.
 - By default an axis counts in ones, or in the fewest decimal places that its coordinates need. The answer's unit makes the tolerance a whole number of at least 100. Both are made coarser if nine digits require it.
 - A tolerance that isn't a whole number of the answer's units is rounded down, and the report gives the one that was used. If it comes to 0 and a value has finer digits, the table is refused.
 - `--places` is refused if it would move a coordinate, or need more than nine digits.
@@ -29,4 +30,4 @@ SPEC.md leaves these open. Each has the answer that the program takes today.
 - In the report, `...` after a number stands for digits beyond the answer's unit. Entries with the same error are in grid order.
 - The names in the header come from its file's name: `Pump 7.h` has `pump_7_lookup`.
 - `--out` replaces an existing file, but is refused if it's the named input.
-- Numbers may have an exponent with E or Fortran's D. A table may have up to 2^30 entries, which is what the reader's 32-bit counts allow.
+- Numbers may have an exponent with E or Fortran's D. A table may have up to 2^30 entries and as many columns, which is what the reader's 32-bit counts allow.

@@ -129,6 +129,7 @@ fn read_sheet(input: Path?) -> Sheet {
 
 fn ask(path: Path, coordinates: [Text]) {
   claim never panics except ["deep recursion"]
+  claim never uses Stdout except [io.write_stdout]
 
   // A header may have been through a tool that changes line endings.
   header = Header.read(io.read_text(path).replace("\r\n", "\n"))
