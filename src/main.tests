@@ -129,3 +129,11 @@ test "a header still answers once its line endings have been changed" with scena
     expect run_command("ask b.h speed=400 pressure=2") == CommandResult { stdout: "28.5\n" }
   })
 }
+
+test "a table on standard input isn't saved over" with scenarios {
+  with_tool(() => {
+    outcome = run_command("pack - -t 1 -o pump.csv", input: pump)
+    expect read_file("pump.csv") == pump
+    expect outcome == refusal(2, "--out holds a table, which would be lost")
+  })
+}
