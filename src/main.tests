@@ -137,3 +137,23 @@ test "a table on standard input isn't saved over" with scenarios {
     expect outcome == refusal(2, "--out holds a table, which would be lost")
   })
 }
+
+test "no table is saved over, however it's written and whatever is packed" (
+  values: List<i16>,
+  comments: List<Bool>,
+  has_commas: Bool,
+  has_bad_line: Bool,
+  is_from_windows: Bool,
+) with scenarios {
+  lines = comments.map(is_comment => "# Pump 7".repeat(Int(is_comment)))
+    + ["x v", "-1 0.5"].map(line => "{line}")
+    + List.filled_by(values.size, x => "{x} {values[x]}")
+  clean = lines.join("\n").replace(" ", if has_commas { "," } else { " " })
+  var stored = if has_bad_line { "{clean}\nnan" } else { copy clean }
+  if is_from_windows { stored = "\u{feff}{stored.replace("\n", "\r\n")}" }
+  with_tool(() => {
+    write_file("mine", stored)
+    outcome = run_command("pack {each("-", "mine", "pump.csv")} -t 1 -o ./mine", input: clean)
+    expect read_file("mine") == stored and outcome.exit_code == 2
+  })
+}
