@@ -29,5 +29,5 @@ SPEC.md leaves these open. Each has the answer that the program takes today.
 - `ask` refuses a header whose reader or layout was edited, apart from its line endings. There is no checksum, so it answers from edited cells, as the C would.
 - In the report, `...` after a number stands for digits beyond the answer's unit. Entries with the same error are in grid order.
 - The names in the header come from its file's name: `Pump 7.h` has `pump_7_lookup`.
-- `--out` replaces an existing file, but is refused if it's the named input.
+- `--out` replaces an existing file, but is refused if that's the named input, starts as a table does, or can't be read.
 - Numbers may have an exponent with E or Fortran's D. A table may have up to 2^30 entries and as many columns, which is what the reader's 32-bit counts allow.

@@ -78,6 +78,11 @@ fn pack(input: Path?, options: Pack) {
     fail Problem { message: "--out is the input, which would be lost" }
   }
 
+  would_lose_table = holds_table(options.out.path()) catch e { fail WriteFailed { message: "{e}" } }
+  if would_lose_table {
+    fail Problem { message: "--out holds a table, which would be lost" }
+  }
+
   grid = Grid.of_sheet(read_sheet(input), tolerance, places)
   draft = thinning.thin(grid)
   table = draft.table(grid)
@@ -93,6 +98,19 @@ fn pack(input: Path?, options: Pack) {
   io.with_stdout(add => report.write(grid, draft, options.entries, add)) catch e {
     fail WriteFailed { message: "the table was saved, but its report is incomplete: {e}" }
   }
+}
+
+// Whether the file starts as a table does, with names and an entry. Standard input may have come
+// from any file, so only a file's contents can show that it's safe to replace.
+fn holds_table(path: Path) -> Bool {
+  if io.stat(path)?.kind is not some(:file) { return false }
+  var reader = io.reader(path), sheet = Sheet()
+  while sheet.values.is_empty() {
+    line = reader.read_line() else return false
+    sheet.add_line(line) catch _ { return false }
+  }
+
+  true
 }
 
 fn failed_its_check() -> never {
