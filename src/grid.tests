@@ -65,3 +65,10 @@ test "no numbers make it panic" (rows: List<(Int, i8, Int, i8)>, tolerance: u32,
   for (x, x_exponent, v, v_exponent) in rows { text.add(";{x}e{x_exponent} {v}e{v_exponent}") }
   _ = problem_in(text, "{tolerance}e{exponent}")
 }
+
+test "an end that nine digits can't hold is refused" {
+  expect problem_in("x v; 1e-6 0; 1e-5 5; 1 7; 1000 0")
+    == "x=0.000001 is an end of the range, but beside the largest x, the reader's nine digits would move it to 0.00000"
+  expect problem_in("x v; 1000000000 0; 1000000010 5; 1000000026 0").starts_with("x=1000000026 is ")
+  expect problem_in("x v; 0.3333333333333333 0; 6.283185307179586 5") == "none"
+}
