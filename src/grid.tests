@@ -72,3 +72,23 @@ test "an end that nine digits can't hold is refused" {
   expect problem_in("x v; 1000000000 0; 1000000010 5; 1000000026 0").starts_with("x=1000000026 is ")
   expect problem_in("x v; 0.3333333333333333 0; 6.283185307179586 5") == "none"
 }
+
+test "an end stays within a thousandth of a step, and a table is refused only if it wouldn't" (
+  start: i32,
+  length: u16,
+  stretch: u8,
+) {
+  // These count billionths. Beside 1000, nine digits leave units of 10,000 of them.
+  sign = each(1, -1)
+  end = Int(start)
+  step = 20_000 + Int(length) * Int(stretch)
+  text = "x v; {sign * end}e-9 0; {sign * (end + step)}e-9 0; {sign * 1000} 0"
+  grid = grid_of(text, "1") catch _ {
+    expect 1000 * min(end.floor_mod(10_000), (-end).floor_mod(10_000)) > step - 10_000
+    return
+  }
+
+  unit = Int(10).pow(9 - grid.axes[0].column.places)
+  kept = grid.axes[0].breakpoints.map(units => sign * units * unit).sorted()
+  expect 1000 * (kept[0] - end).abs() <= kept[1] - kept[0]
+}
