@@ -24,6 +24,7 @@ SPEC.md leaves these open. Each has the answer that the program takes today.
 - Between original grid points the tolerance isn't promised, since the table doesn't say what's true there.
 - By default an axis counts in ones, or in the fewest decimal places that its coordinates need. The answer's unit makes the tolerance a whole number of at least 100. Both are made coarser if nine digits require it.
 - A tolerance that isn't a whole number of the answer's units is rounded down, and the report gives the one that was used. If it comes to 0 and a value has finer digits, the table is refused.
+- A table is refused if rounding to nine digits would move an end of an axis by more than a thousandth of the step to its neighbor.
 - `--places` is refused if it would move a coordinate, or need more than nine digits.
 - `ask` never rounds a coordinate. One that's inside the range but finer than the reader's unit is a bad input, unless another coordinate is out of range, which is said first. A missing or unreadable coordinate comes before both.
 - `ask` refuses a header whose reader or layout was edited, apart from its line endings. There is no checksum, so it answers from edited cells, as the C would.

@@ -125,6 +125,8 @@ pub fn Grid.of_sheet(sheet: Sheet, tolerance: Number, places: Map<Text, Places>)
     rows_are_on_the_grid(sheet, row, axes, ranks)
   }
 
+  for i, axis in axes { refuse_moved_ends(axis, sheet.coordinates[i]) }
+
   grid = Grid {
     axes,
     value,
@@ -163,6 +165,26 @@ fn axis_through(column: Column, coordinates: [Number]) -> (Axis, List<Size>) {
   sorted.dedup()
   ranks: List<Size> = units.map(each_one => sorted.partition_point(other => other < each_one))
   (Axis { column, breakpoints: Breakpoints.of(sorted) else never }, ranks)
+}
+
+// Rounding an end changes which questions are refused. That can't be helped for one such as a
+// third, so it may move by a thousandth of the step to its neighbor.
+fn refuse_moved_ends(axis: Axis, coordinates: [Number]) fails Problem {
+  (column, count) = (axis.column, axis.breakpoints.size)
+  if count == 1 { return }
+  for (end, neighbor) in [
+    (axis.first(), axis.breakpoints[1]),
+    (axis.last(), axis.breakpoints[count - 2]),
+  ] {
+    for coordinate in coordinates {
+      if coordinate.thousandths_off(column.places) > (neighbor - end).abs()
+          and coordinate.units(column.places, :half_even) == end {
+        fail Problem {
+          message: "{column.name}={coordinate.text()} is an end of the range, but beside the largest {column.name}, the reader's nine digits would move it to {column.text(end)}",
+        }
+      }
+    }
+  }
 }
 
 // Whether these places lose nothing but digits beyond the ninth of the largest coordinate.

@@ -252,6 +252,22 @@ pub fn Number.halves(self, places: Places) -> Halves? {
   i32((try @units(places, :floor)) + (try @units(places, :ceiling)))
 }
 
+// Returns how far the number is from a whole number of units, in thousandths of one, rounded up.
+pub fn Number.thousandths_off(self, places: Places) -> Int {
+  extra = -(@exponent + places)
+  if extra <= 0 { return 0 }
+  size = @digits.abs()
+  if extra > max_digits {
+    return size.ceil_div(powers_of_ten[min(extra - 3, max_digits)])
+  }
+
+  unit = powers_of_ten[extra]
+  off = min(size % unit, unit - size % unit)
+  if unit < 1000 { off * 1000 / unit } else { off.ceil_div(unit / 1000) }
+}
+
+pub fn Number.text(self) -> Text { units_text(@digits, -@exponent) }
+
 // Returns how far an answer is from a value, in halves.
 pub fn distance(answer: i32, value: Halves) -> Int { (2 * Int(answer) - value).abs() }
 

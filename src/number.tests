@@ -58,3 +58,10 @@ expect units_text(12, -2) == "1200" and units_text(0, -2) == "0" and units_text(
 test "units read back as they were written" (units: Units, places: i8) {
   expect number(units_text(units, places)).units(places, :floor) == units
 }
+
+test "the distance to a whole unit is in thousandths, rounded up" {
+  expect number(each("0", "1200", "-2.5")).thousandths_off(1) == 0
+  expect number(each("2.53", "-2.57", "2.529901")).thousandths_off(1) == 300
+  expect number("0.0123456789012345678").thousandths_off(0) == 13
+  expect number(each("1e-300", "0.99999999999999999")).thousandths_off(0) == 1
+}
