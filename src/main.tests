@@ -157,3 +157,15 @@ test "no table is saved over, however it's written and whatever is packed" (
     expect read_file("mine") == stored and outcome.exit_code == 2
   })
 }
+
+test "a point with a float's stray digits can be asked about as it's written" with scenarios {
+  with_tool(() => {
+    input = "x v\n0.1 1\n0.30000000000000004 5\n0.7000000000000001 2\n"
+    expect run_command("pack - -t 0 -o a.h", input: input).exit_code == 0
+    expect run_command("ask a.h x=0.7000000000000001") == CommandResult { stdout: "2\n" }
+    expect run_command("ask a.h x=0.30000000000000004") == CommandResult { stdout: "5\n" }
+    expect run_command("ask a.h x=0.7") == CommandResult { stdout: "2\n" }
+    expect run_command("ask a.h x=0.7000000000000002").exit_code == 1
+    expect run_command("ask a.h x=0.300000001").exit_code == 2
+  })
+}
