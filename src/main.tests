@@ -169,3 +169,26 @@ test "a point with a float's stray digits can be asked about as it's written" wi
     expect run_command("ask a.h x=0.300000001").exit_code == 2
   })
 }
+
+test "every line of a table is answered as it's written, and nothing past its ends" (
+  first: i8,
+  strays: [i16; 4],
+  exponent: i8,
+  is_in_thirds: Bool,
+) with scenarios {
+  step = if is_in_thirds { 333_333_333_333_333 } else { 100_000_000_000_000 }
+  points = List.filled_by(4, i => (Int(first) + i) * step + strays[i])
+  input = "x v\n" + List.filled_by(4, i => "{points[i]}e{exponent} {i * i}").join("\n")
+  with_tool(() => {
+    expect run_command("pack - -t 0 -o a.h", input: input).exit_code == 0
+    for i, x in points {
+      expect run_command("ask a.h x={x}e{exponent}") == CommandResult { stdout: "{i * i}\n" }
+    }
+
+    // The reader's own ends are round numbers, which these two are not.
+    for x in [10 * points[0] - 1, 10 * points[3] + 1] {
+      outcome = run_command("ask a.h x={x}e{Int(exponent) - 1}")
+      expect outcome.stdout == "" and outcome.exit_code is 1 | 2
+    }
+  })
+}
