@@ -90,12 +90,26 @@ test "codes are as narrow as the values that remain allow" {
   expect thin(jagged).scale.bits == 4
 }
 
-test "no narrower scale would do for the values that remain" (sample: Sample) {
+fn expect_narrowest_scale(sample: Sample) {
   grid = sample.grid()
   var draft = thin(grid)
   spread = Spread.of_values(draft.survivors(grid))
   for bits in 1..draft.scale.bits {
-    draft.scale = spread.scale(bits)
+    draft.scale = spread.scale(min(bits, spread.exact_bits()))
     expect not is_within_tolerance(grid, draft.table(grid))
   }
+}
+
+test "no narrower scale would do for the values that remain" (sample: Sample) {
+  expect_narrowest_scale(sample)
+}
+
+test "a wide scale stays if its rounding passes where the survivors' exact values don't" {
+  expect_narrowest_scale(Sample {
+    first: 1,
+    others: [1, 1, 7],
+    texture: :noisy,
+    tolerance: 154,
+    seed: 12,
+  })
 }
