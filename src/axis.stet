@@ -1,8 +1,16 @@
 // An axis of a table, and the arithmetic for interpolating along it.
-import ./number { Places, Units }
+import ./number { Number, Places, Units }
 
-// What a column of the table measures, and the unit that its integers count.
-pub data Column { name: Text, places: Places }
+// What a column of the table measures, and the unit that its integers count. If an axis's
+// coordinates had more digits than the reader holds, `rounded_from` has its ends as they were
+// written.
+pub data Column { name: Text, places: Places, rounded_from: Ends? = none }
+
+pub data Ends { first: Number, last: Number }
+
+pub fn Ends.has(self, coordinate: Number) -> Bool {
+  @first.sort_key() <= coordinate.sort_key() and coordinate.sort_key() <= @last.sort_key()
+}
 
 pub fn Column.text(self, units: Int) -> Text {
   require units > Int.min_value()

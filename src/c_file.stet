@@ -2,12 +2,13 @@
 //
 // The reader in reader.c.in does what `packed.Table.lookup` does, step for step, so a change to
 // one needs the same change to the other.
-import ./axis { Axis, Breakpoints, Column }
-import ./number { Places, Units }
+import ./axis { Axis, Breakpoints, Column, Ends }
+import ./number { Number, Places, Units }
 import ./packed { Bits, Scale, Table }
 
 const reader_template: [u8] = embed "reader.c.in"
 const line_width = 96
+const rounding_note = ", rounded from the table's "
 
 // Each name in the file starts with the prefix. The tolerance is in the answer's units.
 pub data Header { prefix: Text, tolerance: Units, table: Table }
@@ -99,7 +100,12 @@ fn Header.introduction(self) -> Text {
     """
 
   for i, axis in @table.axes {
-    text.add("//   at[{i}] is {describe(axis.column)} (from {axis.first()} to {axis.last()})\n")
+    text.add("//   at[{i}] is {describe(axis.column)} (from {axis.first()} to {axis.last()})")
+    if axis.column.rounded_from is some(ends) {
+      text.add("{rounding_note}{ends.first.text()} to {ends.last.text()}")
+    }
+
+    text.add("\n")
   }
 
   text.add("""
@@ -159,7 +165,13 @@ fn read_column(line: Str) -> Column? {
   (name, some(rest)) = quoted.cut_last('"') else return none
   unit = try between(rest, "units of ", " ")
   places = if unit.starts_with("0.") { unit.size - 2 } else { 1 - unit.size }
-  Column { name, places: try Places.of(places) }
+  Column { name, places: try Places.of(places), rounded_from: read_ends(rest) }
+}
+
+fn read_ends(text: Str) -> Ends? {
+  (_, some(ends)) = text.cut_text(rounding_note) else return none
+  (first, some(last)) = ends.cut_text(" to ") else return none
+  Ends { first: try Number.read(first), last: try Number.read(last) }
 }
 
 fn read_axes(code: Str, prefix: Str, columns: [Column]) -> List<Axis>? {

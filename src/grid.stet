@@ -1,7 +1,7 @@
 // The original table, with its entries in order and its numbers in the reader's integer units.
 part proofs/grid
 
-import ./axis { Axis, Breakpoints, Column, entry_at, is_grid_point, points }
+import ./axis { Axis, Breakpoints, Column, Ends, entry_at, is_grid_point, points }
 import ./number { Halves, Number, Places, Units, divides }
 import ./sheet { Problem, Sheet, slot }
 
@@ -12,7 +12,6 @@ pub data Grid {
   values: List<Halves>,
   lines: List<Size>,  // Where each entry was in the input.
   tolerance: Units,
-  rounded_axes: List<Text> = [],  // These had coordinates with more digits than the reader holds.
 }
   where 0 < axes.size <= axis.max_points,
     axis.point_count(axes) == values.size,
@@ -96,7 +95,7 @@ pub fn Grid.of_sheet(sheet: Sheet, tolerance: Number, places: Map<Text, Places>)
     }
   }
 
-  var axes = List<Axis>(), ranks = List<List<Size>>(), rounded_axes = List<Text>()
+  var axes = List<Axis>(), ranks = List<List<Size>>()
   for i, coordinates in sheet.coordinates {
     invariant axes.size == i and ranks.size == i
     invariant every j, axis in axes {
@@ -106,12 +105,6 @@ pub fn Grid.of_sheet(sheet: Sheet, tolerance: Number, places: Map<Text, Places>)
     }
 
     column = axis_column(sheet.names[i], coordinates, places.get(sheet.names[i]))
-    if coordinates.any(
-      each_one => each_one.places_needed() > column.places and each_one.sign() != 0
-    ) {
-      rounded_axes.push(column.name)
-    }
-
     prove sheet.indexes[slot(0, i, sheet.coordinates.size)] < coordinates.size
     (axis, own_ranks) = axis_through(column, coordinates)
     ranks.push(own_ranks)
@@ -120,7 +113,7 @@ pub fn Grid.of_sheet(sheet: Sheet, tolerance: Number, places: Map<Text, Places>)
 
   name = sheet.names[axes.size]
   value = value_column(name, sheet.values, tolerance, places.get(name))
-  rows = rows_in_order(sheet, axes, ranks, rounded_axes)
+  rows = rows_in_order(sheet, axes, ranks)
   prove every row in 0..sheet.values.size { is_grid_point(axes, point_in(sheet, row, axes)) } by {
     rows_are_on_the_grid(sheet, row, axes, ranks)
   }
@@ -133,7 +126,6 @@ pub fn Grid.of_sheet(sheet: Sheet, tolerance: Number, places: Map<Text, Places>)
     values: rows.map(row => sheet.values[row].halves(value.places) else never),
     lines: rows.map(row => sheet.lines[row]),
     tolerance: tolerance.units(value.places, :floor) else never,
-    rounded_axes,
   }
 
   if grid.tolerance == 0 and grid.values.find_where(halves => halves % 2 != 0) is some(entry) {
@@ -243,7 +235,34 @@ fn axis_column(name: Str, coordinates: [Number], chosen: Places?) -> Column fail
     number.zeros_can_go(coordinate, most, most - places)
   }
 
-  Column { name, places }
+  Column { name, places, rounded_from: ends_if_rounded(coordinates, places) }
+}
+
+fn ends_if_rounded(coordinates: [Number], places: Places) -> Ends? {
+  if coordinates.all(each_one => each_one.thousandths_off(places) == 0) { return none }
+  Ends {
+    first: try coordinates.min_by(each_one => each_one.sort_key()),
+    last: try coordinates.max_by(each_one => each_one.sort_key()),
+  }
+}
+
+// Returns the whole number of units that packing would have rounded a coordinate to. It's none if
+// nothing on this axis was rounded, or the coordinate is outside the original table.
+pub fn rounded_as_packed(axis: Axis, coordinate: Number) -> Int? {
+  claim if result is some(units) {
+    units == coordinate.rounded(axis.column.places)
+      and axis.covers(units)
+      and axis.column.rounded_from is some(ends)
+      and ends.has(coordinate)
+  }
+
+  ends = try axis.column.rounded_from
+  if not ends.has(coordinate) { return none }
+  most = try most_places([ends.first, ends.last])
+  units = try coordinate.units_once_rounded(axis.column.places, most)
+
+  // The ends come from a header's comment, which may have been edited.
+  if axis.first() <= units <= axis.last() { units } else { none }
 }
 
 // By default the tolerance is a whole number of units, and at least 100, so that the reader's
@@ -308,8 +327,7 @@ spec fn are_all_ranks(ranks: [List<Size>], sheet: Sheet, axes: [Axis]) -> Bool {
 }
 
 // Returns the sheet's row for each grid point, and fails unless each has exactly one.
-fn rows_in_order(sheet: Sheet, axes: [Axis], ranks: [List<Size>], rounded_axes: [Text]) -> List<u32>
-    fails Problem {
+fn rows_in_order(sheet: Sheet, axes: [Axis], ranks: [List<Size>]) -> List<u32> fails Problem {
   proved require are_all_ranks(ranks, sheet, axes)
   claim succeeds == (has_no_gap(sheet, axes) and has_no_repeat(sheet, axes))
   claim if succeeds {
@@ -342,6 +360,8 @@ fn rows_in_order(sheet: Sheet, axes: [Axis], ranks: [List<Size>], rounded_axes: 
 
     entry = entry_below(wanted, sheet, row, axes, ranks) else continue
     if rows[entry] is some(earlier) {
+      rounded_axes =
+        axes.filter(axis => axis.column.rounded_from is not none).map(axis => "{axis.column.name}")
       hint = if rounded_axes.is_empty() {
         ""
       } else {

@@ -5,13 +5,17 @@ fn problem_in(text: Str, tolerance: Str = "1", places: [(Text, Places)] = []) ->
   "none"
 }
 
+fn Grid.rounded_axes(self) -> List<Text> {
+  @axes.filter(axis => axis.column.rounded_from is not none).map(axis => "{axis.column.name}")
+}
+
 test "entries are put in order, whatever order they came in" {
   grid = grid_of("x y v; 2 0.5 4; -1 0.25 1; 2 0.25 3.00001; -1 0.5 2", "0.5")
   expect grid.axes[0] == Axis { column: Column { name: "x", places: 0 }, breakpoints: [-1, 2] }
   expect grid.axes[1] == Axis { column: Column { name: "y", places: 2 }, breakpoints: [25, 50] }
   expect grid.value.places == 3 and grid.tolerance == 500
   expect grid.values == [2000, 4000, 6001, 8000] and grid.lines == [3, 5, 4, 2]
-  expect point_text(grid.axes, 2) == "x=2 y=0.25" and grid.rounded_axes.is_empty()
+  expect point_text(grid.axes, 2) == "x=2 y=0.25" and grid.rounded_axes().is_empty()
 }
 
 test "a gap or a repeat is refused" {
@@ -28,7 +32,7 @@ test "scattered points are refused without making their grid" {
 
 test "a float's stray digits are rounded off a coordinate" {
   grid = grid_of("x v; 2.7e-17 0; 0.1 0; 0.30000000000000004 0", "1")
-  expect grid.axes[0].breakpoints == [0, 1, 3] and grid.rounded_axes == ["x"]
+  expect grid.axes[0].breakpoints == [0, 1, 3] and grid.rounded_axes() == ["x"]
   expect grid_of("x v; 0.9999999999999999 0", "1").axes[0].breakpoints == [1]
   expect problem_in("x v; 1 0; 1.0000000001 0")
     == "line 3: line 2 already has x=1, once x is rounded"
@@ -38,7 +42,8 @@ test "very large and very small numbers get units to match" {
   grid = grid_of("x v; 1e12 1e-30; 2e12 3e-30", "1e-32")
   expect grid.axes[0].column.places == -4 and grid.value.places == 34
   expect grid.values == [20_000, 60_000] and grid.tolerance == 100
-  expect grid_of("x v; 0 0", "0").values == [0] and grid_of("x v; 0 0", "1").rounded_axes.is_empty()
+  expect grid_of("x v; 0 0", "0").values == [0]
+    and grid_of("x v; 0 0", "1").rounded_axes().is_empty()
 }
 
 test "the answer's unit holds the tolerance, as far as nine digits allow" {

@@ -266,6 +266,27 @@ pub fn Number.thousandths_off(self, places: Places) -> Int {
   if unit < 1000 { off * 1000 / unit } else { off.ceil_div(unit / 1000) }
 }
 
+// Returns the nearest number of units, if rounding to the finer places gives that same point.
+pub fn Number.units_once_rounded(self, places: Places, finer: Places) -> Units? {
+  claim if result is some(units) { units == @rounded(places) }
+
+  units = try @units(places, :half_even)
+  scaled = try Int(units).checked_mul(try powers_of_ten.get(finer - places))
+  if scaled == (try @units(finer, :half_even)) { units } else { none }
+}
+
+// These keys are in the same order as their numbers.
+pub fn Number.sort_key(self) -> (Int, Int, Int) {
+  var digits: Int = @digits, exponent: Int = @exponent
+  for _ in 0..max_digits {
+    if digits.abs() >= 100_000_000_000_000_000 { break }
+    digits *= 10
+    exponent -= 1
+  }
+
+  (@sign(), if digits < 0 { -exponent } else { exponent }, digits)
+}
+
 pub fn Number.text(self) -> Text { units_text(@digits, -@exponent) }
 
 // Returns how far an answer is from a value, in halves.

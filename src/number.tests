@@ -65,3 +65,9 @@ test "the distance to a whole unit is in thousandths, rounded up" {
   expect number("0.0123456789012345678").thousandths_off(0) == 13
   expect number(each("1e-300", "0.99999999999999999")).thousandths_off(0) == 1
 }
+
+test "keys sort as their numbers do" (a: i32, b: i32, shift: u8, exponent: i8) {
+  zeros = Int(shift) % 9
+  (left, right) = (number("{a}e{Int(exponent) + zeros}"), number("{b}e{exponent}"))
+  expect (left.sort_key() < right.sort_key()) == (Int(a) * Int(10).pow(zeros) < b)
+}

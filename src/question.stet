@@ -1,5 +1,6 @@
 // Questions from the terminal, such as `speed=1500 pressure=2.5`.
 import ./axis { Axis }
+import ./grid { rounded_as_packed }
 import ./number { Number }
 import ./packed { Table }
 import ./sheet { Problem }
@@ -17,7 +18,9 @@ spec fn is_well_formed(table: Table, words: [Text]) -> Bool {
 }
 
 spec fn is_outside(axis: Axis, words: [Text]) -> Bool {
-  number_on(axis, words) is some(number) and is_beyond(axis, number)
+  number_on(axis, words) is some(number)
+    and is_beyond(axis, number)
+    and rounded_as_packed(axis, number) is none
 }
 
 // Whether a number is beyond either end of the axis, as exact fractions.
@@ -28,9 +31,11 @@ spec fn is_beyond(axis: Axis, number: Number) -> Bool {
     or number.numerator(places) > axis.last() * number.denominator(places)
 }
 
-// The number for this axis in the reader's units, if it's a whole number of them.
+// The number for this axis in the reader's units, if it's a whole number of them, or was packed as
+// one.
 spec fn units_on(axis: Axis, words: [Text]) -> Int? {
   number = try number_on(axis, words)
+  if rounded_as_packed(axis, number) is some(units) { return units }
   places = axis.column.places
   if number.floor(places) == number.ceiling(places) { number.floor(places) } else { none }
 }
@@ -62,21 +67,30 @@ pub fn answer(table: Table, words: [Text]) -> Text fails Problem | Refusal {
 
   prove every i, axis in table.axes { number_on(axis, words) == numbers[i] }
 
+  rounded = List.filled_by(numbers.size, i => rounded_as_packed(table.axes[i], numbers[i]))
+
   // Finer units wouldn't help a question that's out of range on another axis, so this comes first.
   for i, axis in table.axes {
-    invariant every j in 0..i { is_in_range(table.axes[j], numbers[j]) }
+    invariant every j in 0..i {
+      rounded[j] is not none or is_in_range(table.axes[j], numbers[j])
+    }
 
-    if not is_in_range(axis, numbers[i]) { fail refusal(axis, written[i]) }
+    if rounded[i] is none and not is_in_range(axis, numbers[i]) { fail refusal(axis, written[i]) }
   }
 
   prove every axis in table.axes { not is_outside(axis, words) }
 
   question = List.filled_by(
     numbers.size,
-    i => whole_units(table.axes[i], numbers[i]) else fail too_fine(table.axes[i], written[i]),
+    i => rounded[i]
+      else whole_units(table.axes[i], numbers[i])
+      else fail too_fine(table.axes[i], written[i]),
   )
   prove every i, axis in table.axes { question.get(i) == units_on(axis, words) }
-  prove every i, axis in table.axes { question[i] == numbers[i].floor(axis.column.places) }
+  prove every i, axis in table.axes {
+    question[i] == (rounded[i] else numbers[i].floor(axis.column.places))
+  }
+
   prove every i, axis in table.axes { axis.covers(question[i]) }
   units = table.lookup(question) catch _ { never }
   table.value.text(units)
@@ -104,7 +118,7 @@ fn is_in_range(axis: Axis, coordinate: Number) -> Bool {
   axis.first() <= low and high <= axis.last()
 }
 
-// A coordinate is never rounded, since that would answer another question.
+// No other coordinate is rounded, since that would answer another question.
 fn whole_units(axis: Axis, coordinate: Number) -> Int? {
   spec places = axis.column.places
   claim if coordinate.fits(places) {

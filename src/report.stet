@@ -75,7 +75,7 @@ fn summary(grid: Grid, draft: Draft) -> Text {
     """
 
   for axis in grid.axes {
-    if grid.rounded_axes.has(axis.column.name) {
+    if axis.column.rounded_from is not none {
       text.add(
         "Note: {axis.column.name} had too many digits, and was rounded to units of {axis.column.text(1)}.\n"
       )
