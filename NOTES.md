@@ -6,16 +6,19 @@ SPEC.md leaves these open. Each has the answer that the program takes today.
 - **What do the old scripts write?** Text with one line for each grid point, and one value on it. A table with several outputs, such as flow and power, has to be split into one file for each.
 - **Is the tolerance absolute or relative?** Absolute, in the value's own unit. An answer that is off by exactly the tolerance is within it.
 - **What does the controller run?** C99, with 32-bit questions and answers. So every number is held to nine digits.
-- **What if a coordinate has more digits than that,** as 0.30000000000000004 does? It is rounded, the report says so, and the tolerance holds at the rounded point. Values are never rounded before they are compared.
+- **What if a coordinate has more digits than that,** as 0.30000000000000004 does? It is rounded, the report says so, and the tolerance holds at the rounded point. So firmware has to round to the nearest unit too, with ties to even. An end may move by a thousandth of the step to its neighbor, and the table is refused if it would move more. Inside the range a coordinate may move by half a unit, as 1.5e-5 does to 2e-5 beside 1000. The alternative is to refuse all such tables. Values are never rounded before they are compared.
+- **Should a tolerance be refused if the answer's unit can't hold it?** It is rounded down, as 0.019 is to 0.01 beside 1234567.5, and the report gives the one that was used. So a breakpoint can be kept by an entry that's within `-t`. If it comes to 0 and a value has finer digits, the table is refused.
+- **Should all of a file's name go into the C names?** They stop at its first dot. So `pump.flow.h` and `pump.power.h` both have `pump_lookup` and the same include guard, and a C file that includes both gets only the first.
+- **Can a table say how long it is?** No, so one that was cut off after a whole layer, or within that layer's last value, is packed as a smaller table.
 - **Which comes first, fewer breakpoints or narrower integers?** They spend the same tolerance. It thins the table at up to six widths, narrows the survivors of each, and keeps the fewest bytes. So a breakpoint can stay that wider integers would have let go.
 
 ## Rules that must always hold
 1. At every point of my original table, the packed table's reader answers within my tolerance.
 2. The first and last breakpoint of each axis are still there.
-3. A question outside the table's range is refused, and never gets a value. One inside it is always answered.
+3. A question outside the table's range is refused, and never gets a value. One inside it is always answered, if it's in the reader's units or is one of my grid points.
 4. No breakpoint stays without a reason: the entries that the report names really would be out of tolerance without it.
 5. The reader on my controller uses only integers, and gives the answers that the command checked.
-6. A table with a gap, a repeat or a bad number is refused, and a run that fails never damages a file of mine.
+6. A table with a gap, a repeat or a bad number is refused, and a run that fails never damages a file of mine. No run saves over a table.
 7. Between breakpoints, an answer is the straight line through the cells around it, but for rounding, and is never above or below them all.
 
 ## Other rules
@@ -23,12 +26,10 @@ SPEC.md leaves these open. Each has the answer that the program takes today.
 - A survivor keeps its own value, rounded to the scale. It is never moved to fit its neighbors, so noise near the size of the tolerance keeps most breakpoints.
 - Between original grid points the tolerance isn't promised, since the table doesn't say what's true there.
 - By default an axis counts in ones, or in the fewest decimal places that its coordinates need. The answer's unit makes the tolerance a whole number of at least 100. Both are made coarser if nine digits require it.
-- A tolerance that isn't a whole number of the answer's units is rounded down, and the report gives the one that was used. If it comes to 0 and a value has finer digits, the table is refused.
-- A table is refused if rounding to nine digits would move an end of an axis by more than a thousandth of the step to its neighbor.
 - `--places` is refused if it would move a coordinate, or need more than nine digits.
-- `ask` never rounds a coordinate. One that's inside the range but finer than the reader's unit is a bad input, unless another coordinate is out of range, which is said first. A missing or unreadable coordinate comes before both.
+- `ask` rounds a coordinate only as `pack` did: to nine digits, on an axis that was rounded, and between the original ends that the header's comment gives. Any other that's inside the reader's range but finer than the reader's unit is a bad input, unless another coordinate is out of range, which is said first. A missing or unreadable coordinate comes before both.
 - `ask` refuses a header whose reader or layout was edited, apart from its line endings. There is no checksum, so it answers from edited cells, as the C would.
 - In the report, `...` after a number stands for digits beyond the answer's unit. Entries with the same error are in grid order.
 - The names in the header come from its file's name: `Pump 7.h` has `pump_7_lookup`.
 - `--out` replaces an existing file, but is refused if that's the named input, starts as a table does, or can't be read.
-- Numbers may have an exponent with E or Fortran's D. A table may have up to 2^30 entries and as many columns, which is what the reader's 32-bit counts allow.
+- Numbers may have an exponent with E or Fortran's D. One beyond about 1e999 or 1e-999 counts as unreadable. A table may have up to 2^30 entries and as many columns, which is what the reader's 32-bit counts allow.
