@@ -34,6 +34,9 @@ claim before io.save(_, bytes) {
   }
 }
 
+// The only file that's ever replaced is one that was found to hold no table.
+claim before io.save(path, _) { last holds_table(path) returned false }
+
 // `ask` prints nothing but the answer to the question on the command line.
 claim before io.write_stdout(bytes) {
   any cli.read<Options>(_, _, _, _, _) returned options {
@@ -175,6 +178,11 @@ fn main() -> u8 {
 
   // Exit code 1 means a question that's out of range, and such a question never gets another.
   claim if run called { (result == 1) == (question.answer failed Refusal(_)) }
+
+  // But for --help, exit code 0 means that a header was saved or an answer was printed.
+  claim if result == 0 {
+    run never called or io.save returned _ or io.write_stdout returned _
+  }
 
   options = cli.read<Options>("thin") catch e { return cli.report(e) }
   run(options.command) catch e {
