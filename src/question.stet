@@ -33,8 +33,10 @@ spec fn is_beyond(axis: Axis, number: Number) -> Bool {
 
 // The number for this axis in the reader's units, if it's a whole number of them, or was packed as
 // one.
-spec fn units_on(axis: Axis, words: [Text]) -> Int? {
-  number = try number_on(axis, words)
+spec fn units_on(axis: Axis, words: [Text]) -> Int? { units_of(axis, try number_on(axis, words)) }
+
+spec fn units_of(axis: Axis, number: Number) -> Int? {
+  opaque
   if rounded_as_packed(axis, number) is some(units) { return units }
   places = axis.column.places
   if number.floor(places) == number.ceiling(places) { number.floor(places) } else { none }
@@ -67,29 +69,20 @@ pub fn answer(table: Table, words: [Text]) -> Text fails Problem | Refusal {
 
   prove every i, axis in table.axes { number_on(axis, words) == numbers[i] }
 
-  rounded = List.filled_by(numbers.size, i => rounded_as_packed(table.axes[i], numbers[i]))
-
   // Finer units wouldn't help a question that's out of range on another axis, so this comes first.
   for i, axis in table.axes {
-    invariant every j in 0..i {
-      rounded[j] is not none or is_in_range(table.axes[j], numbers[j])
-    }
+    invariant every j in 0..i { is_in_range(table.axes[j], numbers[j]) }
 
-    if rounded[i] is none and not is_in_range(axis, numbers[i]) { fail refusal(axis, written[i]) }
+    if not is_in_range(axis, numbers[i]) { fail refusal(axis, written[i]) }
   }
 
   prove every axis in table.axes { not is_outside(axis, words) }
 
   question = List.filled_by(
     numbers.size,
-    i => rounded[i]
-      else whole_units(table.axes[i], numbers[i])
-      else fail too_fine(table.axes[i], written[i]),
+    i => whole_units(table.axes[i], numbers[i]) else fail too_fine(table.axes[i], written[i]),
   )
   prove every i, axis in table.axes { question.get(i) == units_on(axis, words) }
-  prove every i, axis in table.axes {
-    question[i] == (rounded[i] else numbers[i].floor(axis.column.places))
-  }
 
   prove every i, axis in table.axes { axis.covers(question[i]) }
   units = table.lookup(question) catch _ { never }
@@ -108,25 +101,25 @@ fn coordinate_on(axis: Axis, words: [Text]) -> Str? {
 }
 
 fn is_in_range(axis: Axis, coordinate: Number) -> Bool {
-  claim result == not is_beyond(axis, coordinate)
+  claim result
+    == (not is_beyond(axis, coordinate) or rounded_as_packed(axis, coordinate) is not none)
   claim if result {
-    axis.covers(coordinate.floor(axis.column.places)) and coordinate.fits(axis.column.places)
+    coordinate.fits(axis.column.places) or rounded_as_packed(axis, coordinate) is not none
   }
 
+  claim if result and units_of(axis, coordinate) is some(units) { axis.covers(units) }
+
+  if rounded_as_packed(axis, coordinate) is not none { return true }
   low = coordinate.units(axis.column.places, :floor) else return false
   high = coordinate.units(axis.column.places, :ceiling) else return false
   axis.first() <= low and high <= axis.last()
 }
 
-// No other coordinate is rounded, since that would answer another question.
+// A coordinate is only rounded as packing did, since any more would answer another question.
 fn whole_units(axis: Axis, coordinate: Number) -> Int? {
-  spec places = axis.column.places
-  claim if coordinate.fits(places) {
-    (result is not none) == (coordinate.floor(places) == coordinate.ceiling(places))
-  }
+  claim if is_in_range(axis, coordinate) { result == units_of(axis, coordinate) }
 
-  claim if result is some(units) { units == coordinate.floor(places) }
-
+  if rounded_as_packed(axis, coordinate) is some(units) { return units }
   low = try coordinate.units(axis.column.places, :floor)
   if coordinate.units(axis.column.places, :ceiling) == low { low } else { none }
 }
