@@ -40,7 +40,6 @@ fn Ruler.new(axis: Axis, kept: [Size]) -> Ruler {
   for k, start in kept {
     invariant spots.size
       == if k < kept.size { kept[k] - kept[0] } else { kept[k - 1] - kept[0] + 1 }
-    invariant k <= spots.size and k < kept.size
 
     spots.push(Spot { low: u32(k), high: u32(k), fraction: 0 })
     end = kept.get(k + 1) else break

@@ -23,6 +23,8 @@ pub fn Spread.of_values(values: [Halves]) -> Spread {
   for value in values {
     invariant -number.max_units <= low <= first <= high <= number.max_units
     invariant 0 <= divisor <= 2 * number.max_units
+
+    // Steps of the divisor from the first value land on both ends.
     invariant divides(divisor, first - low) and divides(divisor, high - first)
 
     spec (earlier, below, above) = (divisor, first - low, high - first)

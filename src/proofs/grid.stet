@@ -9,8 +9,6 @@ proof fn rank_is_index(sheet: Sheet, row: Int, axes: [Axis], ranks: [List<Size>]
     and ranks[i].get(k) is some(rank)
     and rank == axes[i].index_at(coordinate)
     and axes[i].breakpoints[rank] == coordinate
-
-  prove slot(row, i, axes.size) == row * axes.size + i
 }
 
 proof fn rows_are_on_the_grid(sheet: Sheet, row: Int, axes: [Axis], ranks: [List<Size>]) {

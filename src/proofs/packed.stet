@@ -98,6 +98,8 @@ proof fn one_mix(
   left_out = along * whole - fraction * width
   rounding = mixed * whole - low * (whole - fraction) - high * fraction
   prove 0 <= left_out < width
+
+  // The error has two parts: the mix's rounding, and what the fraction left out.
   prove (rounding * width).abs() <= whole / 2 * width
   prove (left_out * (high - low)).abs() <= span * width
 }
