@@ -1,16 +1,7 @@
 # Notes
 
 ## Open questions
-SPEC.md leaves these open. Each has the answer that the program takes today.
-
-- **What do the old scripts write?** Text with one line for each grid point, and one value on it. A table with several outputs, such as flow and power, has to be split into one file for each.
-- **Is the tolerance absolute or relative?** Absolute, in the value's own unit. An answer that is off by exactly the tolerance is within it.
-- **What does the controller run?** C99, with 32-bit questions and answers. So every number is held to nine digits.
-- **What if a coordinate has more digits than that,** as 0.30000000000000004 does? It is rounded, the report says so, and the tolerance holds at the rounded point. So firmware has to round to the nearest unit too, with ties to even. An end may move by a thousandth of the step to its neighbor, and the table is refused if it would move more. Inside the range a coordinate may move by half a unit, as 1.5e-5 does to 2e-5 beside 1000. The alternative is to refuse all such tables. Values are never rounded before they are compared.
-- **Should a tolerance be refused if the answer's unit can't hold it?** It is rounded down, as 0.019 is to 0.01 beside 1234567.5, and the report gives the one that was used. So a breakpoint can be kept by an entry that's within `-t`. If it comes to 0 and a value has finer digits, the table is refused.
 - **Should all of a file's name go into the C names?** They stop at its first dot. So `pump.flow.h` and `pump.power.h` both have `pump_lookup` and the same include guard, and a C file that includes both gets only the first.
-- **Can a table say how long it is?** No, so one that was cut off after a whole layer, or within that layer's last value, is packed as a smaller table.
-- **Which comes first, fewer breakpoints or narrower integers?** They spend the same tolerance. It thins the table at up to six widths, narrows the survivors of each, and keeps the fewest bytes. So a breakpoint can stay that wider integers would have let go.
 
 ## Rules that must always hold
 1. At every point of my original table, the packed table's reader answers within my tolerance.
@@ -22,6 +13,14 @@ SPEC.md leaves these open. Each has the answer that the program takes today.
 7. Between breakpoints, an answer is the straight line through the cells around it, but for rounding, and is never above or below them all.
 
 ## Other rules
+- A line has one value. A table with several outputs, such as flow and power, has to be split into one file for each.
+- A table doesn't state its length. So one that was cut off after a whole layer, or within that layer's last value, is packed as a smaller table.
+- The tolerance is absolute, and an answer that is off by exactly that much is within it. Values are never rounded before they are compared.
+- The controller's questions and answers have 32 bits, so every number is held to nine digits.
+- A coordinate with more digits, such as 0.30000000000000004, is rounded, the report says so, and the tolerance holds at the rounded point. So firmware has to round to the nearest unit too, with ties to even.
+- Inside the range, rounding may move a coordinate by half a unit, as it does 1.5e-5 to 2e-5 beside 1000. An end of any axis may move by a thousandth of the step to its neighbor, and the table is refused if it would move more.
+- A tolerance that the answer's unit can't hold is rounded down, as 0.019 is to 0.01 beside 1234567.5, and the report gives the one that was used. So a breakpoint can be kept by an entry that's within `-t`. If it comes to 0 and a value has finer digits, the table is refused.
+- Fewer breakpoints and narrower integers spend the same tolerance. It thins the table at up to six widths, narrows the survivors of each, and keeps the fewest bytes. So a breakpoint can stay that wider integers would have let go.
 - The search is greedy. No one breakpoint can be removed from the result, but a smaller table may exist.
 - A survivor keeps its own value, rounded to the scale. It is never moved to fit its neighbors, so noise near the size of the tolerance keeps most breakpoints.
 - Between original grid points the tolerance isn't promised, since the table doesn't say what's true there.
