@@ -192,3 +192,19 @@ test "every line of a table is answered as it's written, and nothing past its en
     }
   })
 }
+
+test "two pumps whose names differ after a dot have their own readers" with scenarios {
+  with_tool(() => {
+    for (file, reader, guard) in [
+      ("pump-1.1kW.h", "pump_1_1kw_lookup", "PUMP_1_1KW_THIN_TABLE"),
+      ("pump-1.5kW.h", "pump_1_5kw_lookup", "PUMP_1_5KW_THIN_TABLE"),
+      ("pump.flow.h", "pump_flow_lookup", "PUMP_FLOW_THIN_TABLE"),
+    ] {
+      expect run_command("pack - -t 1 -o {file}", input: "x,v\n0,3\n").exit_code == 0
+      header = read_file(file) else ""
+      expect header.contains("static inline int {reader}(")
+      expect header.contains("#ifndef {guard}\n#define {guard}\n")
+      expect run_command("ask {file} x=0") == CommandResult { stdout: "3.00\n" }
+    }
+  })
+}
