@@ -53,6 +53,28 @@ test "a damaged header is refused, or is still a table that answers" (position: 
 expect prefix_for("out/Pump 7.table.h") == "pump_7" and prefix_for("flow") == "flow"
 expect prefix_for("7.h") == "table_7" and prefix_for("a.b/.h") == "table_"
 
+table Piece | in_file: Str | in_c: Str {
+  letter    | "k"          | "k"
+  capital   | "W"          | "w"
+  digit     | "5"          | "5"
+  dot       | "."          | "_"
+  dash      | "-"          | "_"
+  blank     | " "          | "_"
+  line      | "_"          | "_"
+  accent    | "é"          | "__"
+}
+
+test "all of a file's name is in its C names, but for its folder and extension" (
+  pieces: List<Piece>,
+) {
+  stem = pieces.map(piece => piece.in_file).join("")
+  start = if pieces.first() is some(:letter | :capital) { "" } else { "table_" }
+  expected = start + pieces.map(piece => piece.in_c).join("")
+  folder = each("", "out/", "../v1.2/")
+  expect prefix_for("{folder}{stem}.{each("h", "inc", "")}") == expected
+  if not pieces.has(:dot) { expect prefix_for("{folder}{stem}") == expected }
+}
+
 test "a header whose parts disagree is refused" {
   (part, edited) = each(
     ("200, 85, 3,", "200, 85,"),

@@ -132,6 +132,20 @@ def try_table(axes, value_at, tolerance):
     check_interpolation(header)
 
 
+def try_together(readers):
+    """Includes a header for each file name in one program, and asks each reader about its own table."""
+    includes, calls = ["#include <stdio.h>"], []
+    for i, (file, reader) in enumerate(readers.items()):
+        run(PROGRAM, "pack", "-", "-t", "0", "-o", file, text="x v\n%d 0\n%d %d" % (2 * i, 2 * i + 2, 2 * i * i))
+        includes.append('#include "%s"' % file)
+        calls.append('at = %d; if (%s(&at, &answer) == 0) printf("%%ld ", (long)answer);' % (2 * i + 1, reader))
+
+    program = includes + ["int main(void) {", "int32_t at, answer;"] + calls + ["return 0;", "}", ""]
+    open("together.c", "w").write("\n".join(program))
+    run("cc", *STRICT, "together.c", "-o", "together")
+    assert run("./together").split() == [str(i * i) for i in range(len(readers))]
+
+
 def pump(speed, pressure, heat):
     return speed / 30 * math.sqrt(1 - pressure / (4 + speed / 400)) * (1 - 3e-5 * (heat - 20) ** 2)
 
@@ -151,6 +165,14 @@ def main():
     if platform.machine() in ["x86_64", "aarch64"]:
         open("bare.c", "w").write(BARE)
         run("cc", *STRICT, "-ffreestanding", "-mgeneral-regs-only", "-nostdlib", "-shared", "-Wl,-z,defs", "bare.c")
+
+    # Some of these names are another's with a word that the header itself adds.
+    words = ["flow", "lookup", "sizes", "breakpoints", "cells", "height", "blend", "axes", "bits", "base", "step", "thin"]
+    try_together(
+        {"pump.h": "pump_lookup", "pump-1.1kW.h": "pump_1_1kw_lookup", "pump-1.5kW.h": "pump_1_5kw_lookup"}
+        | {"pump.%s.h" % word: "pump_%s_lookup" % word for word in words}
+        | {"pump.thin.table.h": "pump_thin_table_lookup", "1.5.h": "table_1_5_lookup"}
+    )
 
     try_table([range(2000)], lambda x: math.sin(x / 100), "1e-3")
     try_table([range(200), [7]], lambda x, _: abs(x - 77) * 0.25, "0")
