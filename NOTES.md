@@ -1,7 +1,7 @@
 # Notes
 
 ## Open questions
-- **Should all of a file's name go into the C names?** They stop at its first dot. So `pump.flow.h` and `pump.power.h` both have `pump_lookup` and the same include guard, and a C file that includes both gets only the first.
+None.
 
 ## Rules that must always hold
 1. At every point of my original table, the packed table's reader answers within my tolerance.
@@ -11,6 +11,7 @@
 5. The reader on my controller uses only integers, and gives the answers that the command checked.
 6. A table with a gap, a repeat or a bad number is refused, and a run that fails never damages a file of mine. No run saves over a table.
 7. Between breakpoints, an answer is the straight line through the cells around it, but for rounding, and is never above or below them all.
+8. Headers with different C names can be included together, and each reader answers from its own table.
 
 ## Other rules
 - A line has one value. A table with several outputs, such as flow and power, has to be split into one file for each.
@@ -29,6 +30,5 @@
 - `ask` rounds a coordinate only as `pack` did: to nine digits, on an axis that was rounded, and between the original ends that the header's comment gives. Any other that's inside the reader's range but finer than the reader's unit is a bad input, unless another coordinate is out of range, which is said first. A missing or unreadable coordinate comes before both.
 - `ask` refuses a header whose reader or layout was edited, apart from its line endings. There is no checksum, so it answers from edited cells, as the C would.
 - In the report, `...` after a number stands for digits beyond the answer's unit. Entries with the same error are in grid order.
-- The names in the header come from its file's name: `Pump 7.h` has `pump_7_lookup`.
 - `--out` replaces an existing file, but is refused if that's the named input, starts as a table does, or can't be read.
 - Numbers may have an exponent with E or Fortran's D. One beyond about 1e999 or 1e-999 counts as unreadable. A table may have up to 2^30 entries and as many columns, which is what the reader's 32-bit counts allow.

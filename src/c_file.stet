@@ -13,10 +13,10 @@ const rounding_note = ", rounded from the table's "
 // Each name in the file starts with the prefix. The tolerance is in the answer's units.
 pub data Header { prefix: Text, tolerance: Units, table: Table }
 
-// Makes a C name from the name of the file, as "Pump 7.h" gives pump_7.
+// Makes a C name from the file's name up to its last dot, as "Pump 7.5.h" gives pump_7_5.
 pub fn prefix_for(path: Str) -> Text {
   (folder, file) = path.cut_last('/')
-  (stem, _) = (file else folder).cut('.')
+  (stem, _) = (file else folder).cut_last('.')
   var prefix = if stem.get(0) is some(first) and first.is_letter() { "" } else { "table_" }
   for byte in stem.bytes {
     prefix.push_char(

@@ -50,7 +50,7 @@ test "a damaged header is refused, or is still a table that answers" (position: 
   }
 }
 
-expect prefix_for("out/Pump 7.table.h") == "pump_7" and prefix_for("flow") == "flow"
+expect prefix_for("out/Pump 7.table.h") == "pump_7_table" and prefix_for("flow") == "flow"
 expect prefix_for("7.h") == "table_7" and prefix_for("a.b/.h") == "table_"
 
 table Piece | in_file: Str | in_c: Str {
