@@ -208,3 +208,31 @@ test "two pumps whose names differ after a dot have their own readers" with scen
     }
   })
 }
+
+const thirds = "x,v\n0.33333333333333,0\n1.66666666666667,1\n"
+
+test "a question between my end and the rounded one is outside the table" with scenarios {
+  with_tool(() => {
+    report = """
+      Packed 2 entries into 10 bytes: 2 cells of 1 bit.
+      A cell's v is 0.000 plus its code times 1.000.
+      The reader was asked about every entry, and answered within 0.100.
+      Note: x had too many digits, and was rounded to units of 0.00000001.
+
+      x keeps 2 of 2 breakpoints
+        0.33333333 is an end of the range
+        1.66666667 is an end of the range
+
+      """
+
+    expect run_command("pack - -t 0.1 -o e.h", input: thirds) == CommandResult { stdout: report }
+    range = "0.33333333333333 to 1.66666666666667"
+    for x in ["1.666666668", "0.333333332", "1.66666668", "0"] {
+      expect run_command("ask e.h x={x}")
+        == refusal(1, "x={x} is outside the table, which goes from {range}")
+    }
+
+    expect run_command("ask e.h x=1.66666667") == CommandResult { stdout: "1.000\n" }
+    expect run_command("ask e.h x=0.33333333") == CommandResult { stdout: "0.000\n" }
+  })
+}
