@@ -185,10 +185,9 @@ test "every line of a table is answered as it's written, and nothing past its en
       expect run_command("ask a.h x={x}e{exponent}") == CommandResult { stdout: "{i * i}\n" }
     }
 
-    // Each is out of range, or else too fine, if that end was rounded outward.
     for x in [10 * points[0] - 1, 10 * points[3] + 1] {
       outcome = run_command("ask a.h x={x}e{Int(exponent) - 1}")
-      expect outcome.stdout == "" and outcome.exit_code is 1 | 2
+      expect outcome.stdout == "" and outcome.exit_code == 1
     }
   })
 }

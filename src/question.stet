@@ -19,8 +19,18 @@ spec fn is_well_formed(table: Table, words: [Text]) -> Bool {
 
 spec fn is_outside(axis: Axis, words: [Text]) -> Bool {
   number_on(axis, words) is some(number)
-    and is_beyond(axis, number)
-    and rounded_as_packed(axis, number) is none
+    and (is_past_original_end(axis, number)
+      or (is_beyond(axis, number) and rounded_as_packed(axis, number) is none))
+}
+
+// A rounded end stands for the original one, so it doesn't count as past it.
+spec fn is_past_original_end(axis: Axis, number: Number) -> Bool {
+  opaque
+  places = axis.column.places
+  axis.column.rounded_from is some(ends)
+    and not ends.has(number)
+    and number.numerator(places) != axis.first() * number.denominator(places)
+    and number.numerator(places) != axis.last() * number.denominator(places)
 }
 
 // Whether a number is beyond either end of the axis, as exact fractions.

@@ -31,3 +31,22 @@ test "the refusal names the first axis that's out of range" {
     message: "x=3 is outside the table, which goes from -2 to 2",
   }
 }
+
+test "past an original end, only the rounded end is answered" (strays: [i16; 2], offset: i16) {
+  // These count in 1e-12, and the reader in 10,000 of those. The 1e-12 makes it a rounded axis.
+  ends = [-2_000_000_000_000 + Int(strays[0]), 3_000_000_000_000 + Int(strays[1])]
+  rounded = ends.map(end => 10_000 * (end.mul_div(1, 10_000, :half_even) else panic("it fits")))
+  grid = grid_of("y x v; 0 {ends[0]}e-12 7; 0 1e-12 7; 0 {ends[1]}e-12 7", "0", [("x", 8)])
+
+  table = thinning.thin(grid).table(grid)
+  x = each(ends[0], ends[1], rounded[0], rounded[1]) + each(0, -1, 1, Int(offset))
+  words: List<Text> = ["x={x}e-12", "y=0"]
+  if ends[0] <= x <= ends[1] or rounded.has(x) {
+    expect answer(table, words) == "7"
+  } else {
+    range = ends.map(end => "{number.units_text(end, 12).without_trailing_zeros()}").join(" to ")
+    expect answer(table, words) fails Refusal {
+      message: "x={x}e-12 is outside the table, which goes from {range}",
+    }
+  }
+}
