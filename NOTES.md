@@ -6,7 +6,7 @@ None.
 ## Rules that must always hold
 1. At every point of my original table, the packed table's reader answers within my tolerance.
 2. The first and last breakpoint of each axis are still there.
-3. A question outside the table's range is refused, and never gets a value. One inside it is always answered, if it's in the reader's units or is one of my grid points.
+3. A question outside my table is refused as outside, and never gets a value, unless it's just the rounded end. One inside it is always answered, if it's in the reader's units or is one of my grid points.
 4. No breakpoint stays without a reason: the entries that the report names really would be out of tolerance without it.
 5. The reader on my controller uses only integers, and gives the answers that the command checked.
 6. A table with a gap, a repeat or a bad number is refused, and a run that fails never damages a file of mine. No run saves over a table.
@@ -27,7 +27,9 @@ None.
 - Between original grid points the tolerance isn't promised, since the table doesn't say what's true there.
 - By default an axis counts in ones, or in the fewest decimal places that its coordinates need. The answer's unit makes the tolerance a whole number of at least 100. Both are made coarser if nine digits require it.
 - `--places` is refused if it would move a coordinate, or need more than nine digits.
-- `ask` rounds a coordinate only as `pack` did: to nine digits, on an axis that was rounded, and between the original ends that the header's comment gives. Any other that's inside the reader's range but finer than the reader's unit is a bad input, unless another coordinate is out of range, which is said first. A missing or unreadable coordinate comes before both.
+- `ask` rounds a coordinate only as `pack` did: to nine digits, on an axis that was rounded, and between the original ends that the header's comment gives. Any other that's inside the table but finer than the reader's unit is a bad input, unless another coordinate is out of range, which is said first. A missing or unreadable coordinate comes before both.
+- An original end is recorded to 18 digits, so a question that differs from it only after the 17th may be taken for it.
+- A header that doesn't record a rounded axis's original ends is asked as if the rounded ones were the table's.
 - `ask` refuses a header whose reader or layout was edited, apart from its line endings. There is no checksum, so it answers from edited cells, as the C would.
 - In the report, `...` after a number stands for digits beyond the answer's unit. Entries with the same error are in grid order.
 - `--out` replaces an existing file, but is refused if that's the named input, starts as a table does, or can't be read.

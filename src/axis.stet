@@ -12,6 +12,8 @@ pub fn Ends.has(self, coordinate: Number) -> Bool {
   @first.sort_key() <= coordinate.sort_key() and coordinate.sort_key() <= @last.sort_key()
 }
 
+pub fn Ends.text(self) -> Text { "{@first.text()} to {@last.text()}" }
+
 pub fn Column.text(self, units: Int) -> Text {
   require units > Int.min_value()
 

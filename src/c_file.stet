@@ -101,9 +101,7 @@ fn Header.introduction(self) -> Text {
 
   for i, axis in @table.axes {
     text.add("//   at[{i}] is {describe(axis.column)} (from {axis.first()} to {axis.last()})")
-    if axis.column.rounded_from is some(ends) {
-      text.add("{rounding_note}{ends.first.text()} to {ends.last.text()}")
-    }
+    if axis.column.rounded_from is some(ends) { text.add("{rounding_note}{ends.text()}") }
 
     text.add("\n")
   }

@@ -18,9 +18,12 @@ spec fn is_well_formed(table: Table, words: [Text]) -> Bool {
 }
 
 spec fn is_outside(axis: Axis, words: [Text]) -> Bool {
-  number_on(axis, words) is some(number)
-    and (is_past_original_end(axis, number)
-      or (is_beyond(axis, number) and rounded_as_packed(axis, number) is none))
+  number_on(axis, words) is some(number) and is_out_of_range(axis, number)
+}
+
+spec fn is_out_of_range(axis: Axis, number: Number) -> Bool {
+  is_past_original_end(axis, number)
+    or (is_beyond(axis, number) and rounded_as_packed(axis, number) is none)
 }
 
 // A rounded end stands for the original one, so it doesn't count as past it.
@@ -111,8 +114,7 @@ fn coordinate_on(axis: Axis, words: [Text]) -> Str? {
 }
 
 fn is_in_range(axis: Axis, coordinate: Number) -> Bool {
-  claim result
-    == (not is_beyond(axis, coordinate) or rounded_as_packed(axis, coordinate) is not none)
+  claim result == not is_out_of_range(axis, coordinate)
   claim if result {
     coordinate.fits(axis.column.places) or rounded_as_packed(axis, coordinate) is not none
   }
@@ -122,6 +124,11 @@ fn is_in_range(axis: Axis, coordinate: Number) -> Bool {
   if rounded_as_packed(axis, coordinate) is not none { return true }
   low = coordinate.units(axis.column.places, :floor) else return false
   high = coordinate.units(axis.column.places, :ceiling) else return false
+  if axis.column.rounded_from is some(ends) and not ends.has(coordinate) {
+    // Firmware asks about an original end by its rounded one, which may lie outside it.
+    return low == high and (low == axis.first() or low == axis.last())
+  }
+
   axis.first() <= low and high <= axis.last()
 }
 
@@ -143,9 +150,9 @@ fn too_fine(axis: Axis, text: Str) -> Problem {
 
 fn refusal(axis: Axis, text: Str) -> Refusal {
   column = axis.column
-  Refusal {
-    message: "{column.name}={text} is outside the table, which goes from {column.text(axis.first())} to {column.text(axis.last())}",
-  }
+  range =
+    column.rounded_from?.text() else "{column.text(axis.first())} to {column.text(axis.last())}"
+  Refusal { message: "{column.name}={text} is outside the table, which goes from {range}" }
 }
 
 fn wrong_form(table: Table) -> Problem {
