@@ -55,3 +55,19 @@ test "a reason is just what the reader gets wrong without the breakpoint" (
 }
 
 expect halves_text(Column { name: "v", places: 2 }, -1) == "-0.00..."
+
+test "an entry between two hundreds is given as both" {
+  grid = grid_of("x,v;0,0;1,1234;2,0", "500", [("v", -2)])
+  expect report_on(grid, 3) == """
+    Packed 3 entries into 5 bytes: 3 cells of 1 bit.
+    A cell's v is 0 plus its code times 1200.
+    The reader was asked about every entry, and answered within 500.
+
+    x keeps 3 of 3 breakpoints
+      0 is an end of the range
+      1 is kept by 1 entry:
+        line 3, x=1: 1200 to 1300 would read 0, off by 1200 to 1300
+      2 is an end of the range
+
+    """
+}
