@@ -55,6 +55,8 @@ test "a reason is just what the reader gets wrong without the breakpoint" (
 }
 
 expect halves_text(Column { name: "v", places: 2 }, -1) == "-0.00..."
+expect halves_text(Column { name: "v", places: -2 }, -1) == "-100 to 0"
+expect halves_text(Column { name: "v", places: -2 }, -25) == "-1300 to -1200"
 
 test "an entry between two hundreds is given as both" {
   grid = grid_of("x,v;0,0;1,1234;2,0", "500", [("v", -2)])
@@ -70,4 +72,31 @@ test "an entry between two hundreds is given as both" {
       2 is an end of the range
 
     """
+}
+
+// What the report should say of a number of thousandths, where a unit is `unit` of them.
+fn quoted(thousandths: Int, unit: Int) -> Text {
+  if unit >= 10_000 {
+    low = (thousandths - thousandths.floor_mod(unit)) / 1000
+    return if thousandths % unit == 0 { "{low}" } else { "{low} to {low + unit / 1000}" }
+  }
+
+  sign = if thousandths < 0 { "-" } else { "" }
+  digits = "{sign}{thousandths.abs() / 1000}.{(thousandths.abs() % 1000).zero_pad(3)}"
+  kept = digits[..digits.size - ("{unit}".size - 1)].trim_suffix(".")
+  if thousandths % unit == 0 { "{kept}" } else { "{kept}..." }
+}
+
+test "an entry and its error are quoted truly, in any unit" (digits: i16, is_round: Bool) {
+  places = each(-3..=3)
+  unit = Int(10).pow(3 - places)
+  value = if is_round { Int(digits) * unit } else { Int(digits) * unit / 7 }
+
+  // The ends are too far from the value for any tolerance of one unit to cover.
+  end = value / unit * unit + each(-5, 5) * unit
+  grid = grid_of("x v; 0 {end}e-3; 1 {value}e-3; 2 {end}e-3", "{unit}e-3", [("v", places)])
+  error = (end - value).abs()
+  expect report_on(grid, 1).contains(
+    "x=1: {quoted(value, unit)} would read {quoted(end, unit)}, off by {quoted(error, unit)}\n"
+  )
 }
