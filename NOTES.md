@@ -31,6 +31,6 @@ None.
 - An original end is recorded to 18 digits, so a question that differs from it only after the 17th may be taken for it.
 - A header that doesn't record a rounded axis's original ends is asked as if the rounded ones were the table's.
 - `ask` refuses a header whose reader or layout was edited, apart from its line endings. There is no checksum, so it answers from edited cells, as the C would.
-- In the report, `...` after a number stands for digits beyond the answer's unit. Entries with the same error are in grid order.
+- In the report, `...` after a number stands for digits beyond the answer's unit. If that unit is 10 or more, a value or an error between two units is written as both, lower first: `-1300 to -1200`. Entries with the same error are in grid order.
 - `--out` replaces an existing file, but is refused if that's the named input, starts as a table does, or can't be read.
 - Numbers may have an exponent with E or Fortran's D. One beyond about 1e999 or 1e-999 counts as unreadable. A table may have up to 2^30 entries and as many columns, which is what the reader's 32-bit counts allow.

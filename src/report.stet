@@ -97,9 +97,14 @@ fn reason_text(grid: Grid, reason: Reason) -> Text {
   text
 }
 
-// Three dots stand for digits beyond the reader's unit.
+// Three dots stand for digits beyond the reader's unit. A unit of 10 or more ends in zeros that
+// aren't the number's own, so there it gives the units on both sides.
 fn halves_text(column: Column, halves: Int) -> Text {
   require halves > Int.min_value()
+
+  if column.places < 0 and halves % 2 != 0 {
+    return "{column.text(halves.floor_div(2))} to {column.text(halves.ceil_div(2))}"
+  }
 
   "{if halves < 0 { "-" } else { "" }}{column.text(halves.abs() / 2)}{if halves % 2 != 0 { "..." } else { "" }}"
 }
