@@ -100,3 +100,15 @@ test "an entry and its error are quoted truly, in any unit" (digits: i16, is_rou
     "x=1: {quoted(value, unit)} would read {quoted(end, unit)}, off by {quoted(error, unit)}\n"
   )
 }
+
+test "one cell is 1 cell" {
+  expect report_on(grid_of("x,v;0,3", "1"), 3) == """
+    Packed 1 entry into 3 bytes: 1 cell of 1 bit.
+    A cell's v is 3.00 plus its code times 0.01.
+    The reader was asked about every entry, and answered within 1.00.
+
+    x keeps 1 of 1 breakpoint
+      0 is an end of the range
+
+    """
+}
