@@ -112,3 +112,24 @@ test "one cell is 1 cell" {
 
     """
 }
+
+const punctuation = ascii_set(".,:")
+
+test "each count in the report agrees with its noun" (sample: Sample) {
+  words = report_on(sample.grid(), 1).words().map(word => "{word.trim_chars(punctuation)}")
+  for i in 2..words.size {
+    if not words[i - 1].bytes.any(byte => byte.is_digit()) { continue }
+
+    // Sizes such as 1 x 1 are always cells.
+    is_one = words[i - 1] == "1" and words[i - 2] != "x"
+    if words[i] is "entry" | "byte" | "cell" | "bit" | "breakpoint" { expect is_one }
+    if words[i] is "entries" | "bytes" | "cells" | "bits" | "breakpoints" { expect not is_one }
+  }
+}
+
+expect report_on(grid_of("x y v; 0 0 3", "1"), 1).contains(": 1 x 1 cells of ")
+
+test "a count of cells has no commas" {
+  lines = List.filled_by(1000, x => "{x} {x % 2}")
+  expect report_on(grid_of("x v;{lines.join(";")}", "0"), 1).contains(": 1000 cells of ")
+}
