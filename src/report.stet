@@ -67,8 +67,9 @@ fn summary(grid: Grid, draft: Draft) -> Text {
   table = draft.table(grid)
   value = grid.value
   sizes = table.axes.map(axis => "{axis.breakpoints.size}").join(" x ")
+  cells = if sizes == "1" { "1 cell" } else { "{sizes} cells" }
   var text = """
-    Packed {grid.values.size.with_noun("entry", "entries")} into {c_file.data_size(table).with_commas()} bytes: {sizes} cells of {table.scale.bits.with_noun("bit", "bits")}.
+    Packed {grid.values.size.with_noun("entry", "entries")} into {c_file.data_size(table).with_commas()} bytes: {cells} of {table.scale.bits.with_noun("bit", "bits")}.
     A cell's {value.name} is {value.text(table.scale.base)} plus its code times {value.text(table.scale.step)}.
     The reader was asked about every entry, and answered within {value.text(grid.tolerance)}.
 
