@@ -97,3 +97,23 @@ test "an end stays within a thousandth of a step, and a table is refused only if
   kept = grid.axes[0].breakpoints.map(units => sign * units * unit).sorted()
   expect 1000 * (kept[0] - end).abs() <= kept[1] - kept[0]
 }
+
+test "the limit on an end is the same on any axis, of any length, in any order" {
+  // The unit is 10, and the step at each end is 100 of them. So an end may move by 1, but not 2.
+  (count, moved) = (each(2..=4), each(-2, -1, 1, 2))
+  var xs = List.filled_by(count, i => 2_000_000_000 + 1000 * i)
+  end = each(0, count - 1)
+  xs[end] += moved
+  moved_end = xs[end]
+  if each(false, true) { xs.reverse() }
+
+  (before, after) = (each(0..3), each(0..2))
+  names = ["a ", "b "][..before].join("") + "x " + "c ".repeat(after)
+  lines = xs.map(x => "{"0 ".repeat(before)}{x} {"0 ".repeat(after)}5")
+  problem = problem_in("{names}v;{lines.join(";")}")
+  if moved.abs() == 1 {
+    expect problem == "none"
+  } else {
+    expect problem.starts_with("x={moved_end} is an end of the range, ")
+  }
+}

@@ -106,6 +106,11 @@ fn pack(input: Path?, options: Pack) {
 // Whether the file starts as a table does, with names and an entry. Standard input may have come
 // from any file, so only a file's contents can show that it's safe to replace.
 fn holds_table(path: Path) -> Bool {
+  // A file that can't be looked at is never taken to be safe.
+  claim if succeeds {
+    io.stat never failed and io.reader never failed and io.Reader.read_line never failed
+  }
+
   if io.stat(path)?.kind is not some(:file) { return false }
   var reader = io.reader(path), sheet = Sheet()
   while sheet.values.is_empty() {

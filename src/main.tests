@@ -1,4 +1,5 @@
 // These tests run the real main on a simulated machine.
+import file_details
 import server/scenarios {
   CommandResult, check_all_or_nothing, check_concurrent, read_file, run_command, write_file,
 }
@@ -170,15 +171,17 @@ test "a point with a float's stray digits can be asked about as it's written" wi
   })
 }
 
-test "every line of a table is answered as it's written, and nothing past its ends" (
+test "every line of a table is answered as it's written, in any order, and nothing past its ends" (
   first: i8,
   strays: [i16; 4],
   exponent: i8,
   is_in_thirds: Bool,
+  order: [u8; 4],
 ) with scenarios {
   step = if is_in_thirds { 333_333_333_333_333 } else { 100_000_000_000_000 }
   points = List.filled_by(4, i => (Int(first) + i) * step + strays[i])
-  input = "x v\n" + List.filled_by(4, i => "{points[i]}e{exponent} {i * i}").join("\n")
+  rows = List.filled_by(4, i => i).sorted_by(i => order[i])
+  input = "x v\n" + rows.map(i => "{points[i]}e{exponent} {i * i}").join("\n")
   with_tool(() => {
     expect run_command("pack - -t 0 -o a.h", input: input).exit_code == 0
     for i, x in points {
@@ -233,5 +236,48 @@ test "a question between my end and the rounded one is outside the table" with s
 
     expect run_command("ask e.h x=1.66666667") == CommandResult { stdout: "1.000\n" }
     expect run_command("ask e.h x=0.33333333") == CommandResult { stdout: "0.000\n" }
+  })
+}
+
+test "a rounded table whose lines run backward answers at its last point" with scenarios {
+  with_tool(() => {
+    report = """
+      Packed 2 entries into 4 bytes: 2 cells of 1 bit.
+      A cell's v is 1 plus its code times 1.
+      The reader was asked about every entry, and answered within 0.
+      Note: x had too many digits, and was rounded to units of 0.1.
+
+      x keeps 2 of 2 breakpoints
+        0.1 is an end of the range
+        0.7 is an end of the range
+
+      """
+
+    expect run_command("pack - -t 0 -o s.h", input: "x,v\n0.7000000000000001,2\n0.1,1\n")
+      == CommandResult { stdout: report }
+    expect run_command("ask s.h x=0.7000000000000001") == CommandResult { stdout: "2\n" }
+  })
+}
+
+test "a table is refused if a later axis of two breakpoints would lose an end" with scenarios {
+  with_tool(() => {
+    expect run_command("pack - -t 1 -o m.h", input: "y,x,v\n0,1000000000,0\n0,1000000026,5\n")
+      == refusal(
+        2,
+        "x=1000000026 is an end of the range, but beside the largest x, the reader's nine digits would move it to 1000000030",
+      )
+    expect read_file("m.h") is none
+  })
+}
+
+test "a table that can't be read isn't saved over, though its folder can be written"
+    with scenarios {
+  with_tool(() => {
+    file_details.chmod("pump.csv", each(0o000, 0o200))
+    outcome = run_command("pack - -t 1 -o pump.csv", input: pump)
+    file_details.chmod("pump.csv", 0o600)
+    expect read_file("pump.csv") == pump
+    expect outcome == refusal(3, "\"pump.csv\": access is denied")
+    expect run_command("pack - -t 1 -o new.h", input: pump).exit_code == 0
   })
 }
