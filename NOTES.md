@@ -12,6 +12,7 @@ None.
 6. A table with a gap, a repeat or a bad number is refused, and a run that fails never damages a file of mine. No run saves over a table.
 7. Between breakpoints, an answer is the straight line through the cells around it, but for rounding, and is never above or below them all.
 8. Headers with different C names can be included together, and each reader answers from its own table.
+9. Headers that I've already packed give the values that they did.
 
 ## Other rules
 - A line has one value. A table with several outputs, such as flow and power, has to be split into one file for each.

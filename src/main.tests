@@ -281,3 +281,32 @@ test "a table that can't be read isn't saved over, though its folder can be writ
     expect run_command("pack - -t 1 -o new.h", input: pump).exit_code == 0
   })
 }
+
+// An earlier version wrote this as pump-1.5kW.h, and gave the answers below. Never pack it again.
+const packed_earlier: [u8] = embed "packed_earlier.h"
+
+test "a header that's already packed gives the values that it did" with scenarios {
+  with_tool(() => {
+    write_file("pump-1.5kW.h", packed_earlier)
+    for (x, value) in [
+      ("0.33333333", "0.0000"),
+      ("0.33333333333333", "0.0000"),
+      ("0.5", "0.1875"),
+      ("1.66666666666667", "1.0000"),
+      ("1.66666667", "1.0000"),
+    ] {
+      expect run_command("ask pump-1.5kW.h x={x}") == CommandResult { stdout: "{value}\n" }
+    }
+  })
+}
+
+test "a header that doesn't record its original ends goes by the rounded ones" with scenarios {
+  with_tool(() => {
+    note = ", rounded from the table's 0.33333333333333 to 1.66666666666667"
+    write_file("a.h", packed_earlier.utf8_lossy().replace(note, ""))
+    expect run_command("ask a.h x=1.66666667") == CommandResult { stdout: "1.0000\n" }
+    expect run_command("ask a.h x=1.666666668").exit_code == 2
+    expect run_command("ask a.h x=2")
+      == refusal(1, "x=2 is outside the table, which goes from 0.33333333 to 1.66666667")
+  })
+}
