@@ -106,7 +106,11 @@ fn pack(input: Path?, options: Pack) {
 // Whether the file starts as a table does, with names and an entry. Standard input may have come
 // from any file, so only a file's contents can show that it's safe to replace.
 fn holds_table(path: Path) -> Bool {
-  // A file that can't be looked at is never taken to be safe.
+  // An existing file is always opened, and one that can't be read is never taken to be safe.
+  claim if succeeds {
+    last io.stat(path) returned stat and (stat?.kind is not some(:file) or io.reader(path) called)
+  }
+
   claim if succeeds {
     io.stat never failed and io.reader never failed and io.Reader.read_line never failed
   }
