@@ -1,7 +1,7 @@
 # Notes
 
 ## Open questions
-None.
+- **What should `ask` say of a question inside the table that's finer than nine digits,** on an axis that wasn't rounded? On one from 0 to 1000, `x=0.0000001` exits with 2 and is told to pack with `--places`, which can't go that fine.
 
 ## Rules that must always hold
 1. At every point of my original table, the packed table's reader answers within my tolerance.
