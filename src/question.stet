@@ -91,6 +91,13 @@ pub fn answer(table: Table, words: [Text]) -> Text fails Problem | Refusal {
 
   prove every axis in table.axes { not is_outside(axis, words) }
 
+  // Nor would they help one that's too fine for any units on another axis.
+  for i, axis in table.axes {
+    if whole_units(axis, numbers[i]) is none and not could_hold(axis, numbers[i]) {
+      fail too_many_digits(axis, written[i])
+    }
+  }
+
   question = List.filled_by(
     numbers.size,
     i => whole_units(table.axes[i], numbers[i]) else fail too_fine(table.axes[i], written[i]),
@@ -141,6 +148,20 @@ fn whole_units(axis: Axis, coordinate: Number) -> Int? {
   if coordinate.units(axis.column.places, :ceiling) == low { low } else { none }
 }
 
+// Whether some --places would let the reader be asked about a coordinate that's in range. On a
+// rounded axis the finest always does, since the coordinate is then rounded to nine digits too.
+fn could_hold(axis: Axis, coordinate: Number) -> Bool {
+  if axis.column.rounded_from is not none { return true }
+  digits_in_use = "{max(axis.first().abs(), axis.last().abs())}".size
+  digits_in_use + coordinate.places_needed() - axis.column.places <= 9
+}
+
+fn too_many_digits(axis: Axis, text: Str) -> Problem {
+  Problem {
+    message: "the reader's nine digits can't hold {axis.column.name}={text}, on an axis that goes from {range_text(axis)}",
+  }
+}
+
 fn too_fine(axis: Axis, text: Str) -> Problem {
   column = axis.column
   Problem {
@@ -149,10 +170,14 @@ fn too_fine(axis: Axis, text: Str) -> Problem {
 }
 
 fn refusal(axis: Axis, text: Str) -> Refusal {
+  Refusal {
+    message: "{axis.column.name}={text} is outside the table, which goes from {range_text(axis)}",
+  }
+}
+
+fn range_text(axis: Axis) -> Text {
   column = axis.column
-  range =
-    column.rounded_from?.text() else "{column.text(axis.first())} to {column.text(axis.last())}"
-  Refusal { message: "{column.name}={text} is outside the table, which goes from {range}" }
+  column.rounded_from?.text() else "{column.text(axis.first())} to {column.text(axis.last())}"
 }
 
 fn wrong_form(table: Table) -> Problem {

@@ -50,3 +50,34 @@ test "past an original end, only the rounded end is answered" (strays: [i16; 2],
     }
   }
 }
+
+test "a coordinate that nine digits can't hold is said first, with no advice" {
+  expect ask("x={each("0", "0.5")} y=1.000000001") fails Problem {
+    message: "the reader's nine digits can't hold y=1.000000001, on an axis that goes from 0.5 to 1.5",
+  }
+
+  expect ask("x=3 y=1.000000001") fails Refusal { .. }
+}
+
+// Returns none if the table can't be packed with these places.
+fn reply_with(text: Str, places: [(Text, number.Places)], question: Text) -> Text? {
+  grid = grid_of(text, "0", places) catch _ { return none }
+  answer(thinning.thin(grid).table(grid), [question]) catch e {
+    match e {
+      Problem(problem) => problem.message
+      Refusal(refused) => refused.message
+    }
+  }
+}
+
+test "--places is suggested just when some choice of it gets an answer" {
+  ends = each(("0", "1000"), ("-999", "1"), ("0", "2e12"), ("0", "0.7000000000000001"))
+  text = "x v; {ends.0} 7; {ends.1} 7"
+  question = "x={each("1", "25", "1234567891")}e{each(-12..=4)}"
+  reply = reply_with(text, [], question) else panic("it packs")
+  if reply == "7" or reply.contains("outside") { return }
+  can_be_answered =
+    List.filled_by(20, i => i - 8).any(places => reply_with(text, [("x", places)], question) == "7")
+  expect reply.contains("--places") == can_be_answered
+  expect reply.contains("nine digits") != can_be_answered
+}
