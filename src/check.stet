@@ -69,11 +69,12 @@ fn is_faithful(grid: Grid, table: Table) -> Bool {
     every i, axis in grid.axes { has_same_ends(axis, table.axes[i]) }
   }
 
-  // Every entry is answered, and within the tolerance.
+  // Every entry is answered, and within its allowance.
   claim if result {
     every entry, value in grid.values {
       answer_at(grid, table, entry) is some(answer)
-        and 2 * (answer - grid.tolerance) <= value <= 2 * (answer + grid.tolerance)
+        and 2 * (Int(answer) - grid.allowance(entry)) <= value
+        and value <= 2 * (Int(answer) + grid.allowance(entry))
     }
   }
 
@@ -84,7 +85,7 @@ fn is_faithful(grid: Grid, table: Table) -> Bool {
 
   verdicts = parallel.filled_by(grid.values.size, entry => {
     answer_at(grid, table, entry) is some(answer)
-      and number.distance(answer, grid.values[entry]) <= 2 * grid.tolerance
+      and number.distance(answer, grid.values[entry]) <= 2 * Int(grid.allowance(entry))
   })
 
   verdicts.all(is_within => is_within)

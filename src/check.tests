@@ -70,3 +70,10 @@ test "a table in other units fails, even if its integers are right" {
 
   expect is_faithful(grid, table) and not is_faithful(grid, other)
 }
+
+test "each entry is checked against its own allowance" {
+  plain = grid_of("x v; 0 0; 1 1; 2 0", "1")
+  table = thinning.thin(plain).table(plain)
+  expect is_faithful(Grid { ..plain, allowances: :each([0, 100, 0]) }, table)
+  expect not is_faithful(Grid { ..plain, allowances: :each([100, 99, 100]) }, table)
+}

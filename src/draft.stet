@@ -196,10 +196,11 @@ fn thinned(original: Axis, kept: [Size]) -> Axis {
 }
 
 // An entry, with its line in the input, and the reader's answer there.
-pub data Reading { entry: Size, line: Size, value: Halves, answer: i32 }
+pub data Reading { entry: Size, line: Size, value: Halves, allowance: u32, answer: i32 }
 
 // The error is in halves.
 pub inline fn Reading.error(self) -> Int { number.distance(@answer, @value) }
+pub inline fn Reading.is_allowed(self) -> Bool { @error() <= 2 * Int(@allowance) }
 
 // Whether `test` is true of each entry's reading. It goes through the entries in order, and stops
 // at the first that fails.
@@ -276,9 +277,8 @@ fn Draft.walk(
     for i, spot in ruler.spots {
       height = mix(heights[spot.low], heights[spot.high], spot.fraction)
       answer = i32(base + height)
-      if not test(Reading { entry: first + i, line: lines[i], value: values[i], answer }) {
-        return false
-      }
+      (line, value, allowance) = (lines[i], values[i], grid.allowance(first + i))
+      if not test(Reading { entry: first + i, line, value, allowance, answer }) { return false }
     }
 
     return true

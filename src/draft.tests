@@ -29,6 +29,7 @@ test "a draft gives just the answers that its table's reader does" (sample: Samp
     entry,
     line: grid.lines[entry],
     value: grid.values[entry],
+    allowance: grid.allowance(entry),
     answer: table.lookup(point_of(grid.axes, entry)),
   })
 }

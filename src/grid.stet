@@ -11,12 +11,34 @@ pub data Grid {
   value: Column,
   values: List<Halves>,
   lines: List<Size>,  // Where each entry was in the input.
+  allowances: Allowances,
   tolerance: Units,
 }
   where 0 < axes.size <= axis.max_points,
     axis.point_count(axes) == values.size,
     lines.size == values.size,
+    if allowances is :each(own) { own.size == values.size } else { true },
     tolerance >= 0
+
+// How many units an answer may be off by. Thinning reads this at each entry many times over, so one
+// that's the same everywhere is stored once.
+pub type Allowances = same(u32) | each(List<u32>)
+
+pub inline fn Grid.allowance(self, entry: Size) -> u32 {
+  proved require entry < @values.size
+
+  match @allowances {
+    :same(allowance) => allowance
+    :each(own) => own[entry]
+  }
+}
+
+pub fn Grid.tightest_allowance(self) -> u32 {
+  match @allowances {
+    :same(allowance) => allowance
+    :each(own) => own.min() else never
+  }
+}
 
 // A row's coordinates, counted in the axes' units.
 pub spec fn point_in(sheet: Sheet, row: Int, axes: [Axis]) -> [Int] {
@@ -57,6 +79,7 @@ pub spec fn Grid.stands_for(self, sheet: Sheet, tolerance: Number) -> Bool {
       is_grid_point(@axes, point_in(sheet, row, @axes))
         and @values[entry] == value.floor(places) + value.ceiling(places)
         and @lines[entry] == sheet.lines[row]
+        and @allowance(entry) == tolerance.floor(places)
     }
     and has_no_gap(sheet, @axes)
     and has_no_repeat(sheet, @axes)
@@ -120,12 +143,14 @@ pub fn Grid.of_sheet(sheet: Sheet, tolerance: Number, places: Map<Text, Places>)
 
   for i, axis in axes { refuse_moved_ends(axis, sheet.coordinates[i]) }
 
+  units = tolerance.units(value.places, :floor) else never
   grid = Grid {
     axes,
     value,
     values: rows.map(row => sheet.values[row].halves(value.places) else never),
     lines: rows.map(row => sheet.lines[row]),
-    tolerance: tolerance.units(value.places, :floor) else never,
+    allowances: :same(u32(units)),
+    tolerance: units,
   }
 
   if grid.tolerance == 0 and grid.values.find_where(halves => halves % 2 != 0) is some(entry) {

@@ -6,11 +6,16 @@ import ./grid { Grid, point_text }
 
 pub type Listed = Int where it >= 1
 
-// How many entries would be out of tolerance without a breakpoint, and the worst of them, worst
-// first.
+// How many entries would be past their allowances without a breakpoint, and the worst of them,
+// worst first.
 data Reason { count: Int, worst: List<Reading> }
 
-fn is_milder(a: Reading, b: Reading) -> Bool { (a.error(), -a.entry) < (b.error(), -b.entry) }
+// Errors are compared as multiples of their allowances. Multiplying across puts a miss that's
+// allowed 0 above all others, and has two of those tie.
+fn is_milder(a: Reading, b: Reading) -> Bool {
+  (i128(a.error()) * b.allowance, a.error(), -a.entry)
+    < (i128(b.error()) * a.allowance, b.error(), -b.entry)
+}
 
 // Finds what would go wrong if an axis lost its kept breakpoint k, and nothing else changed.
 fn reason_to_keep(grid: Grid, edit draft: Draft, axis: Size, k: Size, listed: Listed) -> Reason {
@@ -20,7 +25,7 @@ fn reason_to_keep(grid: Grid, edit draft: Draft, axis: Size, k: Size, listed: Li
   (low, high) = (draft.kept(axis)[k - 1], draft.kept(axis)[k + 1])
   var count = 0, worst = Heap<Reading>()
   _ = draft.all_answers_between(grid, axis, low, high, miss => {
-    if miss.error() > 2 * grid.tolerance {
+    if not miss.is_allowed() {
       count += 1
       if worst.size < listed {
         worst.push(miss, is_milder)
@@ -33,7 +38,9 @@ fn reason_to_keep(grid: Grid, edit draft: Draft, axis: Size, k: Size, listed: Li
   })
 
   if count == 0 { panic("thinning left a breakpoint that nothing needs") }
-  Reason { count, worst: worst.into_list().sorted_by(miss => (-miss.error(), miss.entry)) }
+  var in_order = worst.into_list()
+  in_order.sort_with((a, b) => is_milder(b, a))
+  Reason { count, worst: in_order }
 }
 
 // Passes the report to `add`, a piece at a time. It names up to `listed` entries for a breakpoint.

@@ -1,5 +1,6 @@
 import ./grid { point_of }
 import ./helpers { Sample, grid_of }
+import ./number { Halves }
 import ./thinning
 
 fn report_on(grid: Grid, listed: Listed) -> Text {
@@ -42,15 +43,46 @@ test "a reason is just what the reader gets wrong without the breakpoint" (
       for entry, value in grid.values {
         answer = table.lookup(point_of(grid.axes, entry))
         error = (2 * Int(answer) - value).abs()
-        if error > 2 * grid.tolerance {
-          misses.push(Reading { entry, line: grid.lines[entry], value, answer })
+        allowance = grid.allowance(entry)
+        if error > 2 * Int(allowance) {
+          misses.push(Reading { entry, line: grid.lines[entry], value, allowance, answer })
         }
       }
 
-      worst = misses.sorted_by(miss => -(2 * Int(miss.answer) - miss.value).abs())
+      worst = misses.sorted_by(miss => {
+        error = F64((2 * Int(miss.answer) - miss.value).abs())
+        (-error / F64(miss.allowance), -error)
+      })
+
       expect reason_to_keep(grid, edit draft, axis, k, listed)
         == Reason { count: misses.size, worst: worst.first_items(listed) }
     }
+  }
+}
+
+test "the worst miss is the largest multiple of its allowance, then the largest, then the first" {
+  // Each is an entry, its error in halves, and its allowance.
+  worst_first: List<(Size, Halves, u32)> = [
+    (8, 2, 0),
+    (7, 1, 0),
+    (6, 41, 10),
+    (4, 2_000_000_000, 500_000_000),
+    (2, 40, 10),
+    (3, 40, 10),
+    (1, 4, 1),
+    (0, 2_000_000_000, 500_000_001),
+  ]
+
+  misses = worst_first.map(((entry, value, allowance)) => Reading {
+    entry,
+    line: 0,
+    value,
+    allowance,
+    answer: 0,
+  })
+
+  for i, a in misses {
+    for j, b in misses { expect is_milder(a, b) == (i > j) }
   }
 }
 

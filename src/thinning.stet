@@ -4,7 +4,7 @@
 // errors of the axes and of the scale can't add up unseen. Limits on error are in halves.
 import parallel
 import ./c_file
-import ./draft { Draft, all_breakpoints, covers_all, is_rising, spans }
+import ./draft { Draft, Reading, all_breakpoints, covers_all, is_rising, spans }
 import ./grid { Grid }
 import ./packed { Bits }
 import ./scaling { Spread }
@@ -12,8 +12,19 @@ import ./scaling { Spread }
 // Each bit halves the scale's rounding. After this many, another seldom frees as much as it costs.
 const widths_to_try = 6
 
-// Returns a draft that's within the tolerance, and wouldn't be with any one breakpoint fewer, or
-// with narrower codes.
+// How much of each allowance a sweep may spend: the scale's rounding, and a part of what that
+// leaves for each of the axes that has had its turn.
+data Share { rounding: Size, turns: Int, axes: Int } where 1 <= turns <= axes <= 1 << 30
+
+const whole_allowance = Share { rounding: 0, turns: 1, axes: 1 }
+
+fn Share.limit(self, allowance: u32) -> Int {
+  whole = 2 * Int(allowance)
+  if whole <= @rounding { whole } else { @rounding + (whole - @rounding) * @turns / @axes }
+}
+
+// Returns a draft that keeps each entry within its allowance, and wouldn't with any one breakpoint
+// fewer, or with narrower codes.
 //
 // Narrow codes use up tolerance that could have removed breakpoints, so it thins the table at
 // several widths, and takes the smallest result.
@@ -22,13 +33,12 @@ pub fn thin(grid: Grid) -> Draft {
   claim terminates
 
   spread = Spread.of_values(grid.values)
+  tightest = whole_allowance.limit(grid.tightest_allowance())
   var widths = List<Bits>()
   for bits in 1..=spread.exact_bits() {
     invariant every width in widths { width <= spread.exact_bits() }
 
-    if bits == spread.exact_bits() or spread.worst_rounding(bits) <= 2 * grid.tolerance {
-      widths.push(bits)
-    }
+    if bits == spread.exact_bits() or spread.worst_rounding(bits) <= tightest { widths.push(bits) }
   }
 
   drafts =
@@ -40,21 +50,19 @@ fn thin_at_width(grid: Grid, spread: Spread, bits: Bits) -> Draft {
   proved require bits <= spread.exact_bits(), every value in grid.values { spread.has(value) }
   claim result.fits(grid)
 
-  limit = 2 * grid.tolerance
   var draft = Draft(grid, spread.scale(bits))
   axes = List.filled_by(grid.axes.size, i => i).filter(i => grid.axes[i].breakpoints.size > 2)
 
-  // An axis that used up the whole tolerance would leave the others dense, so at first each gets an
+  // An axis that used up a whole allowance would leave the others dense, so at first each gets an
   // equal share of what the scale's rounding leaves.
-  rounding = min(spread.worst_rounding(bits), limit)
   for turn, axis in axes {
-    share = rounding + (limit - rounding) * (turn + 1) / axes.size
+    share = Share { rounding: spread.worst_rounding(bits), turns: turn + 1, axes: axes.size }
     _ = sweep(grid, edit draft, axis, all_breakpoints(grid.axes[axis]), share)
   }
 
   // Some won't have needed their share, so the earlier axes choose again with all that's left.
   for axis in axes.first_items(max(axes.size - 1, 0)) {
-    _ = sweep(grid, edit draft, axis, all_breakpoints(grid.axes[axis]), limit)
+    _ = sweep(grid, edit draft, axis, all_breakpoints(grid.axes[axis]), whole_allowance)
   }
 
   prune(grid, edit draft)
@@ -67,7 +75,7 @@ fn thin_at_width(grid: Grid, spread: Spread, bits: Bits) -> Draft {
   draft
 }
 
-// Gives the values that remain the narrowest scale that keeps every entry within the tolerance.
+// Gives the values that remain the narrowest scale that keeps every entry within its allowance.
 // Returns false if none is narrower than the draft's.
 fn narrow(grid: Grid, edit draft: Draft) -> Bool {
   proved require draft.fits(grid)
@@ -78,7 +86,7 @@ fn narrow(grid: Grid, edit draft: Draft) -> Bool {
   wide = draft.scale
   for bits in 1..=min(wide.bits - 1, spread.exact_bits()) {
     draft.scale = spread.scale(bits)
-    if draft.all_answers(grid, reading => reading.error() <= 2 * grid.tolerance) { return true }
+    if draft.all_answers(grid, Reading.is_allowed) { return true }
   }
 
   draft.scale = wide
@@ -95,7 +103,7 @@ fn prune(grid: Grid, edit draft: Draft) {
   while settled < grid.axes.size {
     decreases (draft.kept_count(), grid.axes.size - settled)
 
-    has_shrunk = sweep(grid, edit draft, axis, copy draft.kept(axis), 2 * grid.tolerance)
+    has_shrunk = sweep(grid, edit draft, axis, copy draft.kept(axis), whole_allowance)
     settled = if has_shrunk { 0 } else { settled + 1 }
     axis = (axis + 1) % grid.axes.size
   }
@@ -103,7 +111,7 @@ fn prune(grid: Grid, edit draft: Draft) {
 
 // Chooses an axis's breakpoints from the candidates, by taking long strides from the first to the
 // last. If that needs fewer than the draft has, it keeps them and returns true.
-fn sweep(grid: Grid, edit draft: Draft, axis: Size, candidates: [Size], limit: Int) -> Bool {
+fn sweep(grid: Grid, edit draft: Draft, axis: Size, candidates: [Size], share: Share) -> Bool {
   proved require draft.fits(grid),
     draft.can_keep(grid, axis, candidates),
     spans(candidates, grid.axes[axis])
@@ -115,13 +123,18 @@ fn sweep(grid: Grid, edit draft: Draft, axis: Size, candidates: [Size], limit: I
   }
 
   if draft.kept(axis).size <= 2 { return false }
+
+  // An error that's within the tightest limit is passed without working out its own.
+  tightest = share.limit(grid.tightest_allowance())
   var chosen: List<Size> = [candidates[0]], at = 0, stride = 1
   while at < candidates.size - 1 {
     invariant is_rising(chosen) and chosen[0] == 0 and chosen[chosen.size - 1] == candidates[at]
 
     stride = longest_stride(stride, candidates.size - 1 - at, length => {
       (low, high) = (candidates[at], candidates[at + length])
-      draft.all_answers_between(grid, axis, low, high, reading => reading.error() <= limit)
+      draft.all_answers_between(grid, axis, low, high, reading => {
+        reading.error() <= tightest or reading.error() <= share.limit(reading.allowance)
+      })
     })
 
     // A layer that was removed may not be good enough to bring back.

@@ -20,9 +20,8 @@ fn square_table(side: Int, value: fn(Int, Int) -> Int) -> Text {
 fn is_within_tolerance(grid: Grid, table: Table) -> Bool {
   for entry, value in grid.values {
     answer = Int(table.lookup(point_of(grid.axes, entry)))
-    if value < 2 * (answer - grid.tolerance) or value > 2 * (answer + grid.tolerance) {
-      return false
-    }
+    allowance = grid.allowance(entry)
+    if value < 2 * (answer - allowance) or value > 2 * (answer + allowance) { return false }
   }
 
   true
@@ -112,4 +111,11 @@ test "a wide scale stays if its rounding passes where the survivors' exact value
     tolerance: 154,
     seed: 12,
   })
+}
+
+test "each entry is held to its own allowance" {
+  plain = grid_of("x v; 0 0; 1 1; 2 0; 3 1; 4 0", "1", [("v", 0)])
+  expect thin(plain).kept(0) == [0, 4]
+  expect thin(Grid { ..plain, allowances: :each([1, 1, 1, 0, 1]) }).kept(0) == [0, 3, 4]
+  expect thin(Grid { ..plain, allowances: :each([1, 0, 1, 1, 1]) }).kept(0) == [0, 1, 4]
 }
