@@ -25,6 +25,8 @@ pub type Number { digits: Digits, exponent: Exponent }
 
 pub Number is Equal
 
+pub const zero = Number { digits: 0, exponent: 0 }
+
 // Counted in a unit with these places, the number is exactly numerator / denominator. The pow10 of
 // a negative number is 1.
 pub spec fn Number.numerator(self, places: Int) -> Int { @digits * pow10(@exponent + places) }
@@ -250,6 +252,39 @@ pub fn Number.halves(self, places: Places) -> Halves? {
   claim if result is some(halves) { halves == @floor(places) + @ceiling(places) }
 
   i32((try @units(places, :floor)) + (try @units(places, :ceiling)))
+}
+
+// An answer has 32 bits and a value nine digits, so no answer is this many units from a value.
+pub const max_allowance = 0xffff_ffff
+
+// Two numbers' digits, multiplied together or added to those.
+type Product = i128 where 0 <= it < 10_000_000_000_000_000_000_000_000_000_000_000_000
+
+const wide_powers_of_ten: List<i128> =
+  List.filled_by(2 * max_digits + 1, n => i128(powers_of_ten[n / 2]) * powers_of_ten[n - n / 2])
+
+// Returns a percentage of the number's size plus an amount, in units. It's rounded down, but only
+// once the two are added, and it goes no higher than `max_allowance`.
+pub fn Number.percent_plus(self, percent: Number, amount: Number, places: Places) -> u32 {
+  require percent.sign() >= 0, amount.sign() >= 0
+
+  part = i128(@digits.abs()) * percent.digits
+  (part_shift, amount_shift) = (@exponent + percent.exponent - 2 + places, amount.exponent + places)
+
+  // The digits that only the finer of the two has can't carry into the units.
+  shift = min(max(part_shift, amount_shift), 0)
+  sum = shifted(part, part_shift - shift) + shifted(amount.digits, amount_shift - shift)
+  u32(min(shifted(sum, shift), max_allowance))
+}
+
+// Returns digits × 10^shift, rounded down. If it adds zeros, it stops at `max_allowance`.
+inline fn shifted(digits: Product, shift: Int) -> Product {
+  if shift == 0 { return digits }
+  if shift > 0 {
+    return min(min(digits, max_allowance) * wide_powers_of_ten[min(shift, 10)], max_allowance)
+  }
+
+  if shift <= -wide_powers_of_ten.size { 0 } else { digits / wide_powers_of_ten[-shift] }
 }
 
 // Returns how far the number is from a whole number of units, in thousandths of one, rounded up.

@@ -1,0 +1,36 @@
+// A tolerance as a data sheet gives it: an amount, a percentage of the value, or both.
+import ./number { Number, Places }
+
+// `text` is what the user typed. A part that it leaves out is 0.
+pub data Tolerance { text: Text, percent: Number, amount: Number }
+  where percent.sign() >= 0, amount.sign() >= 0
+
+// Reads 0.05, 1% or 1%+0.05.
+pub fn Tolerance.read(text: Str) -> Tolerance? {
+  (first, after) = text.cut('%')
+  rest = after else return Tolerance { text, percent: number.zero, amount: try read_amount(text) }
+  percent = try read_amount(first)
+  if (try percent.units(0, :ceiling)) > 100 { return none }
+  amount = if rest.is_empty() { number.zero } else { try read_amount(try rest.strip_prefix("+")) }
+  Tolerance { text, percent, amount }
+}
+
+fn read_amount(text: Str) -> Number? {
+  amount = try Number.read(text)
+  if amount.sign() >= 0 { amount } else { none }
+}
+
+// Returns the amount, unless a percentage was typed, even one of 0.
+pub fn Tolerance.plain_amount(self) -> Number? {
+  if @text.has('%') { none } else { @amount }
+}
+
+// Returns how many whole units an answer may be from this value.
+pub fn Tolerance.allowance(self, value: Number, places: Places) -> u32 {
+  value.percent_plus(@percent, @amount, places)
+}
+
+// Whether the value's allowance is 0 in every unit.
+pub fn Tolerance.holds_exactly(self, value: Number) -> Bool {
+  @amount.sign() == 0 and (@percent.sign() == 0 or value.sign() == 0)
+}
