@@ -5,13 +5,15 @@
 import ./axis { Axis, Breakpoints, Column, Ends }
 import ./number { Number, Places, Units }
 import ./packed { Bits, Scale, Table }
+import ./tolerance { Stated, Tolerance }
 
 const reader_template: [u8] = embed "reader.c.in"
 const line_width = 96
 const rounding_note = ", rounded from the table's "
+const tolerance_line = "//     -t "
 
-// Each name in the file starts with the prefix. The tolerance is in the answer's units.
-pub data Header { prefix: Text, tolerance: Units, table: Table }
+// Each name in the file starts with the prefix.
+pub data Header { prefix: Text, tolerance: Stated, table: Table }
 
 // Makes a C name from the file's name up to its last dot, as "Pump 7.5.h" gives pump_7_5.
 pub fn prefix_for(path: Str) -> Text {
@@ -106,8 +108,16 @@ fn Header.introduction(self) -> Text {
     text.add("\n")
   }
 
+  text.add("//   *answer is {describe(@table.value)} ")
+  match @tolerance {
+    :units(units) => text.add("(within {units} at each original grid point)\n")
+    :typed(typed) => {
+      text.add("(within the following at each original grid point)\n")
+      text.add("{tolerance_line}{typed.text}\n")
+    }
+  }
+
   text.add("""
-    //   *answer is {describe(@table.value)} (within {@tolerance} at each original grid point)
     //
     // It returns 0 and sets *answer. If at[i] is out of range, it returns i + 1, and leaves *answer
     // as it was.
@@ -153,9 +163,17 @@ pub fn Header.read(text: Str) -> Header? {
   if not packed.fills(axes, cells, scale.bits) { return none }
   table = Table { axes, value: try read_column(answer_line), scale, cells }
 
-  tolerance = try Units.of(try integer_between(after_name, "(within ", " "))
-  header = Header { prefix, tolerance, table }
+  header = Header { prefix, tolerance: try read_stated(after_name, lines), table }
   if header.text() == text { header } else { none }
+}
+
+fn read_stated(after_name: Str, lines: [Str]) -> Stated? {
+  if integer_between(after_name, "(within ", " ") is some(units) {
+    return :units(try Units.of(units))
+  }
+
+  typed = try lines.filter_map(line => line.strip_prefix(tolerance_line)).first()
+  :typed(try Tolerance.read(typed))
 }
 
 fn read_column(line: Str) -> Column? {

@@ -8,7 +8,7 @@ fn sample(name: Str = "speed", places: number.Places = 1) -> Header {
   cells = packed.pack_codes([0, 1, 7, 2, 5, 6], 3)
   Header {
     prefix: "pump",
-    tolerance: 5,
+    tolerance: :units(5),
     table: Table { axes, value: Column { name, places: 2 }, scale, cells },
   }
 }
@@ -34,6 +34,14 @@ test "the header says how to ask, and holds the table in narrow arrays" {
 test "a header reads back, whatever its columns are called" {
   name = each("speed", "Größe \"a\" */ \\", "x\" in units of 5 (within 9 ", "#ifndef $name")
   header = sample(name, each(-3, 0, 12))
+  expect Header.read(header.text()) == header
+}
+
+test "a header gives a percentage as it was typed, and reads back" {
+  typed = Tolerance.read("1.0%+5e-2") else panic("a tolerance")
+  header = Header { ..sample(), tolerance: :typed(typed) }
+  expect header.text()
+    .contains("0.01 (within the following at each original grid point)\n//     -t 1.0%+5e-2\n//\n")
   expect Header.read(header.text()) == header
 }
 

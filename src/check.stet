@@ -7,19 +7,20 @@ import parallel
 import ./axis { Axis, entry_at, points }
 import ./c_file { Header }
 import ./grid { Grid, entry_of, has_columns_of, has_row_for, point_in, point_of }
-import ./number { Number }
+import ./number
 import ./packed { Table }
 import ./sheet { Sheet }
+import ./tolerance { Tolerance }
 
 // What the user is promised, in terms of the numbers that they gave and with no grid in between.
-pub spec fn keeps_promise(table: Table, sheet: Sheet, tolerance: Number) -> Bool {
+pub spec fn keeps_promise(table: Table, sheet: Sheet, tolerance: Tolerance) -> Bool {
   has_columns_of(sheet, table.axes, table.value)
     // Asked about any row's coordinates, the reader gives that row's value, within the tolerance.
     and every row, value in sheet.values {
       question = point_in(sheet, row, table.axes)
       table.covers(question)
         and answer_to(table, question) is some(answer)
-        and value.is_within(tolerance, answer, table.value.places)
+        and value.is_within(tolerance.margin(value, table.value.places), answer, table.value.places)
     }
     // So each axis covers every row. It also starts and ends on one, and so goes no further.
     and every i, axis in table.axes {
@@ -39,7 +40,7 @@ pub fn passes(grid: Grid, text: Str) -> Bool {
 
   // A text that passes keeps the promise for whatever input the grid stands for.
   claim every sheet: Sheet {
-    every tolerance: Number {
+    every tolerance: Tolerance {
       if result and grid.stands_for(sheet, tolerance) {
         Header.read(text) is some(header) and keeps_promise(header.table, sheet, tolerance)
       }
@@ -49,7 +50,7 @@ pub fn passes(grid: Grid, text: Str) -> Bool {
   header = Header.read(text) else return false
   if not is_faithful(grid, header.table) { return false }
   prove every sheet: Sheet {
-    every tolerance: Number {
+    every tolerance: Tolerance {
       if grid.stands_for(sheet, tolerance) { keeps_promise(header.table, sheet, tolerance) }
     }
   } by {

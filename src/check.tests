@@ -49,7 +49,7 @@ test "any table that's accepted is packed into one that passes" (
 ) {
   var text = "x v"
   for (x, v) in rows { text.add(";{x}e{exponents.0} {v}e{exponents.1}") }
-  expect_refused_or_passes(text, "{tolerance}e{exponents.1}")
+  expect_refused_or_passes(text, "{each("", "0.3%+", "100%+")}{tolerance}e{exponents.1}")
 }
 
 test "so is one with the most extreme units" {

@@ -4,6 +4,7 @@ part proofs/grid
 import ./axis { Axis, Breakpoints, Column, Ends, entry_at, is_grid_point, points }
 import ./number { Halves, Number, Places, Units, divides }
 import ./sheet { Problem, Sheet, slot }
+import ./tolerance { Stated, Tolerance }
 
 // Entries are in order with the last axis changing fastest.
 pub data Grid {
@@ -12,13 +13,12 @@ pub data Grid {
   values: List<Halves>,
   lines: List<Size>,  // Where each entry was in the input.
   allowances: Allowances,
-  tolerance: Units,
+  tolerance: Stated,
 }
   where 0 < axes.size <= axis.max_points,
     axis.point_count(axes) == values.size,
     lines.size == values.size,
-    if allowances is :each(own) { own.size == values.size } else { true },
-    tolerance >= 0
+    if allowances is :each(own) { own.size == values.size } else { true }
 
 // How many units an answer may be off by. Thinning reads this at each entry many times over, so one
 // that's the same everywhere is stored once.
@@ -70,16 +70,15 @@ pub spec fn has_columns_of(sheet: Sheet, axes: [Axis], value: Column) -> Bool {
 }
 
 // Whether the grid is the user's own table and tolerance.
-pub spec fn Grid.stands_for(self, sheet: Sheet, tolerance: Number) -> Bool {
+pub spec fn Grid.stands_for(self, sheet: Sheet, tolerance: Tolerance) -> Bool {
   places = @value.places
   has_columns_of(sheet, @axes, @value)
-    and @tolerance == tolerance.floor(places)
     and every row, value in sheet.values {
       entry = entry_of(sheet, row, @axes)
       is_grid_point(@axes, point_in(sheet, row, @axes))
         and @values[entry] == value.floor(places) + value.ceiling(places)
         and @lines[entry] == sheet.lines[row]
-        and @allowance(entry) == tolerance.floor(places)
+        and @allowance(entry) == tolerance.allowance(value, places)
     }
     and has_no_gap(sheet, @axes)
     and has_no_repeat(sheet, @axes)
@@ -106,9 +105,8 @@ spec fn has_no_repeat(sheet: Sheet, axes: [Axis]) -> Bool {
 }
 
 // `places` has the units that the user chose for some columns.
-pub fn Grid.of_sheet(sheet: Sheet, tolerance: Number, places: Map<Text, Places>) -> Grid
+pub fn Grid.of_sheet(sheet: Sheet, tolerance: Tolerance, places: Map<Text, Places>) -> Grid
     fails Problem {
-  require tolerance.sign() >= 0
   claim if succeeds { result.stands_for(sheet, tolerance) }
 
   if sheet.values.is_empty() { fail Problem { message: "the table has no entries" } }
@@ -143,23 +141,43 @@ pub fn Grid.of_sheet(sheet: Sheet, tolerance: Number, places: Map<Text, Places>)
 
   for i, axis in axes { refuse_moved_ends(axis, sheet.coordinates[i]) }
 
-  units = tolerance.units(value.places, :floor) else never
+  (allowances, stated): (Allowances, Stated) = if tolerance.plain_amount() is some(amount) {
+    units = amount.units(value.places, :floor) else never
+    (:same(u32(units)), :units(units))
+  } else {
+    (
+      :each(rows.map(row => tolerance.allowance(sheet.values[row], value.places))),
+      :typed(tolerance),
+    )
+  }
+
   grid = Grid {
     axes,
     value,
     values: rows.map(row => sheet.values[row].halves(value.places) else never),
     lines: rows.map(row => sheet.lines[row]),
-    allowances: :same(u32(units)),
-    tolerance: units,
+    allowances,
+    tolerance: stated,
   }
 
-  if grid.tolerance == 0 and grid.values.find_where(halves => halves % 2 != 0) is some(entry) {
-    fail Problem {
-      message: "line {grid.lines[entry]}: {name} has digits beyond the reader's unit of {value.text(1)}, so the tolerance has to be at least that",
+  refuse_unreachable_entries(grid)
+  grid
+}
+
+// No answer is exactly a value that lies between two units.
+fn refuse_unreachable_entries(grid: Grid) fails Problem {
+  for entry, halves in grid.values {
+    if grid.allowance(entry) == 0 and halves % 2 != 0 {
+      advice = match grid.tolerance {
+        :units(_) => "so the tolerance has to be at least that"
+        :typed(_) => "and its allowance comes to 0. Add an amount of at least that unit to each tolerance that covers it"
+      }
+
+      fail Problem {
+        message: "line {grid.lines[entry]}: {grid.value.name} has digits beyond the reader's unit of {grid.value.text(1)}, {advice}",
+      }
     }
   }
-
-  grid
 }
 
 // Whether each coordinate rounds to the breakpoint that its rank says.
@@ -290,34 +308,51 @@ pub fn rounded_as_packed(axis: Axis, coordinate: Number) -> Int? {
   if axis.first() <= units <= axis.last() { units } else { none }
 }
 
-// By default the tolerance is a whole number of units, and at least 100, so that the reader's
-// rounding uses little of it.
-fn value_column(name: Str, values: [Number], tolerance: Number, chosen: Places?) -> Column
+// By default an allowance is at least 100 units, so that the reader's rounding uses little of it.
+fn value_column(name: Str, values: [Number], tolerance: Tolerance, chosen: Places?) -> Column
     fails Problem {
   claim if succeeds {
     result.name == name and (chosen is none or result.places == chosen)
   }
 
   claim if succeeds {
-    tolerance.fits(result.places) and every value in values { value.fits(result.places) }
+    every value in values { value.fits(result.places) }
   }
+
+  claim if succeeds and tolerance.plain_amount() is some(amount) { amount.fits(result.places) }
 
   claim if chosen is none { succeeds }
 
-  wanted = if tolerance.places_allowed() is some(nine_digits) {
-    max(nine_digits - 6, tolerance.places_needed())
+  // A plain amount is stated in the answer's units, so they have to hold it too.
+  plain = tolerance.plain_amount()
+  wanted = if plain is some(amount) and amount.places_allowed() is some(nine_digits) {
+    max(nine_digits - 6, amount.places_needed())
   } else {
-    values.map(value => value.places_needed()).max() else 0
+    places_for_allowances(values, tolerance)
   }
 
-  most = fewer(most_places(values), tolerance.places_allowed())
-    else return Column { name, places: chosen else 0 }
+  most = fewer(most_places(values), plain?.places_allowed()) else number.max_places
   places = chosen else min(max(wanted, 0), most)
   if places > most {
     fail Problem { message: "--places: {name} can have at most {most}" }
   }
 
   Column { name, places }
+}
+
+// Returns the fewest places, from 0 up, that make each allowance above 0 at least 100 units, and
+// hold exactly each value whose allowance is 0.
+fn places_for_allowances(values: [Number], tolerance: Tolerance) -> Places {
+  var places: Places = 0
+  for value in values {
+    if tolerance.holds_exactly(value) {
+      places = max(places, value.places_needed())
+    } else {
+      while places < number.max_places and tolerance.allowance(value, places) < 100 { places += 1 }
+    }
+  }
+
+  places
 }
 
 // Returns the most places that all the numbers allow, or none if they're all zero.

@@ -1,21 +1,34 @@
 // Ways for the tests to make a Grid.
 import random
 import ./grid { Grid }
-import ./number { Number, Places }
+import ./number { Places }
 import ./sheet { Sheet }
+import ./tolerance { Tolerance }
 
 // The lines may be separated by semicolons.
 pub fn grid_of(text: Str, tolerance: Str, places: [(Text, Places)] = []) -> Grid {
   var sheet = Sheet()
   for line in text.replace(";", "\n").lines() { sheet.add_line(line) }
-  Grid.of_sheet(sheet, Number.read(tolerance) else panic("a number"), Map.of_pairs(copy places))
+  Grid.of_sheet(
+    sheet,
+    Tolerance.read(tolerance) else panic("a tolerance"),
+    Map.of_pairs(copy places),
+  )
 }
 
 type Length = Int where 1 <= it <= 7
 pub type Texture = flat | straight | curved | noisy | spiked
 
-// A recipe for a table with up to four uneven axes.
-pub data Sample { first: Length, others: [Length?; 3], texture: Texture, tolerance: u8, seed: u32 }
+// A recipe for a table with up to four uneven axes. The tolerance is in hundredths, and the
+// percentage in tenths.
+pub data Sample {
+  first: Length,
+  others: [Length?; 3],
+  texture: Texture,
+  tolerance: u8,
+  percent: u8? = none,
+  seed: u32,
+}
 
 pub fn Sample.grid(self) -> Grid {
   var rng = random.new(@seed), rows: List<List<Int>> = [[]]
@@ -38,5 +51,6 @@ pub fn Sample.grid(self) -> Grid {
     text.add(";{row.map(x => "{x}").join(" ")} {hundredths}e-2")
   }
 
-  grid_of(text, "{@tolerance}e-2")
+  percent = if @percent is some(tenths) { "{tenths}e-1%+" } else { "" }
+  grid_of(text, "{percent}{@tolerance}e-2")
 }

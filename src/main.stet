@@ -7,11 +7,12 @@ import system
 import ./c_file { Header }
 import ./check
 import ./grid { Grid }
-import ./number { Number, Places }
+import ./number { Places }
 import ./question { Refusal }
 import ./report
 import ./sheet { Problem, Sheet }
 import ./thinning
+import ./tolerance { Tolerance }
 
 // The only thing that's ever saved is a text that has just passed the check.
 claim before io.save(_, bytes) {
@@ -23,7 +24,7 @@ claim before io.save(_, bytes) {
 claim before io.save(_, bytes) {
   any cli.read<Options>(_, _, _, _, _) returned options {
     options.command is :pack(named, asked)
-      and Number.read(asked.tolerance) is some(tolerance)
+      and Tolerance.read(asked.tolerance) is some(tolerance)
       and last read_sheet(input) returned sheet
       and input == named.path()
       and last check.passes(checked, text) returned true
@@ -59,7 +60,7 @@ type Command =
   | ask(header: cli.File, coordinates: List<Text>)  // ask a packed table, as in speed=900 heat=20
 
 data Pack {
-  tolerance: Text,             // how far an answer may be from an entry, in the value's own unit
+  tolerance: Text,             // how far an answer may be from an entry: 0.05, 1% or 1%+0.05
   out: cli.File,               // the C header to write
   places: List<Text>,          // have the reader count a column with N decimal places
   entries: report.Listed = 3,  // name up to N entries for each breakpoint, worst first
@@ -68,7 +69,7 @@ data Pack {
 Options is cli.Cli { command as "COMMAND" }
 
 Pack is cli.Cli {
-  tolerance as "-t --tolerance AMOUNT", out as "-o --out FILE", places as "--places NAME=N"
+  tolerance as "-t --tolerance TOLERANCE", out as "-o --out FILE", places as "--places NAME=N"
 }
 
 // Unlike an io.Error from reading, this exits with 3.
@@ -129,9 +130,8 @@ fn failed_its_check() -> never {
   panic("the packed table failed its check, so it wasn't written")
 }
 
-fn read_tolerance(text: Str) -> Number {
-  if Number.read(text) is some(tolerance) and tolerance.sign() >= 0 { return tolerance }
-  fail Problem { message: "--tolerance: expected a number that's 0 or more, but found {text}" }
+fn read_tolerance(text: Str) -> Tolerance {
+  Tolerance.read(text) else fail Problem { message: "--tolerance: {tolerance.complaint(text)}" }
 }
 
 fn read_places(choices: [Text]) -> Map<Text, Places> {

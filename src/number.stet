@@ -5,13 +5,14 @@ part proofs/number
 pub const max_units = 1_000_000_000
 const max_exponent = 999  // This is well past what any float can print.
 const max_digits = 18
+pub const max_places = 1100
 
 // A number that's counted in some unit, such as hundredths. Nine digits leave a 32-bit reader room
 // for the difference between any two.
 pub type Units = Int where -max_units <= it <= max_units
 
 // The unit, as a count of decimal places: 2 means hundredths, and -3 means thousands.
-pub type Places = Int where -1100 <= it <= 1100
+pub type Places = Int where -max_places <= it <= max_places
 
 // A value in halves of a unit. It's even if the value is a whole number of units, and odd if the
 // value lies anywhere between two, which is all that a comparison with whole units needs to know.
@@ -61,11 +62,33 @@ pub spec fn Number.rounded(self, places: Int) -> Int {
   if past_middle < 0 or (past_middle == 0 and low % 2 == 0) { low } else { low + 1 }
 }
 
-// Whether an answer in these units is within the tolerance of the number, as exact fractions.
-pub spec fn Number.is_within(self, tolerance: Number, answer: Int, places: Int) -> Bool {
+pub spec data Ratio { numerator: Int, denominator: Int }
+
+// A percentage of the number's size plus an amount, in these units, as an exact fraction.
+pub spec fn Number.margin(self, percent: Number, amount: Number, places: Int) -> Ratio {
+  opaque
+
+  claim result.denominator > 0
+
+  part = @numerator(places).abs() * percent.numerator(-2)
+  divisor = @denominator(places) * percent.denominator(-2)
+  Ratio {
+    numerator: part * amount.denominator(places) + amount.numerator(places) * divisor,
+    denominator: divisor * amount.denominator(places),
+  }
+}
+
+pub spec fn Ratio.floor(self) -> Int {
+  require @denominator > 0
+
+  @numerator.floor_div(@denominator)
+}
+
+// Whether an answer in these units is within the margin of the number, as exact fractions.
+pub spec fn Number.is_within(self, margin: Ratio, answer: Int, places: Int) -> Bool {
   opaque
   error = (answer * @denominator(places) - @numerator(places)).abs()
-  error * tolerance.denominator(places) <= tolerance.numerator(places) * @denominator(places)
+  error * margin.denominator <= margin.numerator * @denominator(places)
 }
 
 const powers_of_ten: List<Int> = List.filled_by(max_digits + 1, n => Int(10).pow(n))
@@ -267,6 +290,7 @@ const wide_powers_of_ten: List<i128> =
 // once the two are added, and it goes no higher than `max_allowance`.
 pub fn Number.percent_plus(self, percent: Number, amount: Number, places: Places) -> u32 {
   require percent.sign() >= 0, amount.sign() >= 0
+  claim result == min(@margin(percent, amount, places).floor(), max_allowance)
 
   part = i128(@digits.abs()) * percent.digits
   (part_shift, amount_shift) = (@exponent + percent.exponent - 2 + places, amount.exponent + places)
@@ -342,21 +366,16 @@ pub proof fn halves_are_exact(
 }
 
 // So an answer that passes in halves is within the tolerance, which was only ever rounded down.
-pub proof fn passing_in_halves_is_enough(
-  value: Number,
-  tolerance: Number,
-  answer: Int,
-  places: Int,
-) {
-  require (2 * answer - value.floor(places) - value.ceiling(places)).abs()
-    <= 2 * tolerance.floor(places)
-  claim value.is_within(tolerance, answer, places)
+pub proof fn passing_in_halves_is_enough(value: Number, margin: Ratio, answer: Int, places: Int) {
+  require margin.denominator > 0
+  require (2 * answer - value.floor(places) - value.ceiling(places)).abs() <= 2 * margin.floor()
+  claim value.is_within(margin, answer, places)
 
-  whole = tolerance.floor(places)
+  whole = margin.floor()
   divisor = value.denominator(places)
   error = (answer * divisor - value.numerator(places)).abs()
   prove error <= whole * divisor
-  prove whole * tolerance.denominator(places) <= tolerance.numerator(places)
+  prove whole * margin.denominator <= margin.numerator
 }
 
 pub spec fn divides(factor: Int, n: Int) -> Bool {

@@ -75,10 +75,15 @@ fn summary(grid: Grid, draft: Draft) -> Text {
   value = grid.value
   sizes = table.axes.map(axis => "{axis.breakpoints.size}").join(" x ")
   cells = if sizes == "1" { "1 cell" } else { "{sizes} cells" }
+  within = match grid.tolerance {
+    :units(units) => value.text(units)
+    :typed(tolerance) => tolerance.text
+  }
+
   var text = """
     Packed {grid.values.size.with_noun("entry", "entries")} into {c_file.data_size(table).with_commas()} bytes: {cells} of {table.scale.bits.with_noun("bit", "bits")}.
     A cell's {value.name} is {value.text(table.scale.base)} plus its code times {value.text(table.scale.step)}.
-    The reader was asked about every entry, and answered within {value.text(grid.tolerance)}.
+    The reader was asked about every entry, and answered within {within}.
 
     """
 
@@ -99,7 +104,9 @@ fn reason_text(grid: Grid, reason: Reason) -> Text {
   for miss in reason.worst {
     text.add("    line {miss.line}, {point_text(grid.axes, miss.entry)}: ")
     text.add("{halves_text(grid.value, miss.value)} would read {grid.value.text(miss.answer)}, ")
-    text.add("off by {halves_text(grid.value, miss.error())}\n")
+    text.add("off by {halves_text(grid.value, miss.error())}")
+    if grid.tolerance is :typed(_) { text.add(", allowed {grid.value.text(miss.allowance)}") }
+    text.add("\n")
   }
 
   text

@@ -1,9 +1,16 @@
 // A tolerance as a data sheet gives it: an amount, a percentage of the value, or both.
-import ./number { Number, Places }
+import ./number { Number, Places, Ratio, Units }
 
 // `text` is what the user typed. A part that it leaves out is 0.
 pub data Tolerance { text: Text, percent: Number, amount: Number }
   where percent.sign() >= 0, amount.sign() >= 0
+
+// How the header and the report give the tolerance. A plain amount is given in the answer's units.
+pub type Stated = units(Units) | typed(Tolerance)
+
+pub spec fn Tolerance.margin(self, value: Number, places: Int) -> Ratio {
+  value.margin(@percent, @amount, places)
+}
 
 // Reads 0.05, 1% or 1%+0.05.
 pub fn Tolerance.read(text: Str) -> Tolerance? {
@@ -13,6 +20,17 @@ pub fn Tolerance.read(text: Str) -> Tolerance? {
   if (try percent.units(0, :ceiling)) > 100 { return none }
   amount = if rest.is_empty() { number.zero } else { try read_amount(try rest.strip_prefix("+")) }
   Tolerance { text, percent, amount }
+}
+
+// Says what's wrong with a text that isn't a tolerance.
+pub fn complaint(text: Str) -> Text {
+  expected = if text.has('%') {
+    "1% or 1%+0.05, with a percentage from 0 to 100 and an amount that's 0 or more"
+  } else {
+    "a number that's 0 or more"
+  }
+
+  "expected {expected}, but found {text}"
 }
 
 fn read_amount(text: Str) -> Number? {
@@ -27,6 +45,8 @@ pub fn Tolerance.plain_amount(self) -> Number? {
 
 // Returns how many whole units an answer may be from this value.
 pub fn Tolerance.allowance(self, value: Number, places: Places) -> u32 {
+  claim result == min(@margin(value, places).floor(), number.max_allowance)
+
   value.percent_plus(@percent, @amount, places)
 }
 

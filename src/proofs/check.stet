@@ -1,14 +1,14 @@
 // Why a table that's faithful to the grid keeps the promise about the user's own numbers.
 part of check
 
-proof fn promise_follows(grid: Grid, table: Table, sheet: Sheet, tolerance: Number) {
+proof fn promise_follows(grid: Grid, table: Table, sheet: Sheet, tolerance: Tolerance) {
   require grid.stands_for(sheet, tolerance), is_faithful(grid, table)
   claim keeps_promise(table, sheet, tolerance)
 
   prove has_columns_of(sheet, table.axes, table.value)
   prove every row, value in sheet.values {
     answer_to(table, point_in(sheet, row, table.axes)) is some(answer)
-      and value.is_within(tolerance, answer, table.value.places)
+      and value.is_within(tolerance.margin(value, table.value.places), answer, table.value.places)
   } by {
     row_is_answered(grid, table, sheet, tolerance, row)
   }
@@ -21,22 +21,27 @@ proof fn promise_follows(grid: Grid, table: Table, sheet: Sheet, tolerance: Numb
   }
 }
 
-proof fn row_is_answered(grid: Grid, table: Table, sheet: Sheet, tolerance: Number, row: Int) {
+proof fn row_is_answered(grid: Grid, table: Table, sheet: Sheet, tolerance: Tolerance, row: Int) {
   require grid.stands_for(sheet, tolerance), is_faithful(grid, table), 0 <= row < sheet.values.size
   claim answer_to(table, point_in(sheet, row, table.axes)) is some(answer)
-    and sheet.values[row].is_within(tolerance, answer, table.value.places)
+    and sheet.values[row].is_within(
+      tolerance.margin(sheet.values[row], table.value.places),
+      answer,
+      table.value.places,
+    )
 
   point = point_in(sheet, row, grid.axes)
   entry = entry_of(sheet, row, grid.axes)
   axis.entries_differ(grid.axes, point, point_of(grid.axes, entry), grid.axes.size)
   prove point_in(sheet, row, table.axes) == point
   if answer_at(grid, table, entry) is some(answer) {
-    number.passing_in_halves_is_enough(sheet.values[row], tolerance, answer, grid.value.places)
+    margin = tolerance.margin(sheet.values[row], grid.value.places)
+    number.passing_in_halves_is_enough(sheet.values[row], margin, answer, grid.value.places)
   }
 }
 
 // The grid's first and last entries have rows, and are at the ends of every axis.
-proof fn ends_are_coordinates(grid: Grid, sheet: Sheet, tolerance: Number, i: Int) {
+proof fn ends_are_coordinates(grid: Grid, sheet: Sheet, tolerance: Tolerance, i: Int) {
   require grid.stands_for(sheet, tolerance), 0 <= i < grid.axes.size
   claim has_coordinate(sheet, i, grid.axes[i].column.places, grid.axes[i].first())
   claim has_coordinate(sheet, i, grid.axes[i].column.places, grid.axes[i].last())
