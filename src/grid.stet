@@ -247,7 +247,7 @@ fn axis_column(name: Str, coordinates: [Number], chosen: Places?) -> Column fail
   claim if succeeds { keeps_nine_digits(coordinates, result.places) }
   claim if chosen is none { succeeds }
 
-  most = most_places(coordinates) else return Column { name, places: chosen else 0 }
+  most = number.most_places(coordinates) else return Column { name, places: chosen else 0 }
   var common = 0
   for i, coordinate in coordinates {
     invariant every j in 0..i { divides(common, coordinates[j].rounded(most)) }
@@ -301,7 +301,7 @@ pub fn rounded_as_packed(axis: Axis, coordinate: Number) -> Int? {
 
   ends = try axis.column.rounded_from
   if not ends.has(coordinate) { return none }
-  most = try most_places([ends.first, ends.last])
+  most = try number.most_places([ends.first, ends.last])
   units = try coordinate.units_once_rounded(axis.column.places, most)
 
   // The ends come from a header's comment, which may have been edited.
@@ -331,7 +331,7 @@ fn value_column(name: Str, values: [Number], tolerance: Tolerance, chosen: Place
     places_for_allowances(values, tolerance)
   }
 
-  most = fewer(most_places(values), plain?.places_allowed()) else number.max_places
+  most = number.fewer(number.most_places(values), plain?.places_allowed()) else number.max_places
   places = chosen else min(max(wanted, 0), most)
   if places > most {
     fail Problem { message: "--places: {name} can have at most {most}" }
@@ -353,31 +353,6 @@ fn places_for_allowances(values: [Number], tolerance: Tolerance) -> Places {
   }
 
   places
-}
-
-// Returns the most places that all the numbers allow, or none if they're all zero.
-fn most_places(numbers: [Number]) -> Places? {
-  claim if result is none { numbers.all(each_one => each_one.sign() == 0) }
-  claim if result is some(most) {
-    numbers.any(each_one => each_one.rounded(most).abs() >= 100_000_000)
-  }
-
-  claim every places: Places {
-    if places <= (result else places) {
-      every each_one in numbers { each_one.fits(places) }
-    }
-  }
-
-  var most: Places? = none
-  for each_one in numbers { most = fewer(most, each_one.places_allowed()) }
-
-  most
-}
-
-// Returns the lower of two limits, where none is no limit.
-fn fewer(a: Places?, b: Places?) -> Places? {
-  limit = b else return a
-  min(a else limit, limit)
 }
 
 spec fn are_all_ranks(ranks: [List<Size>], sheet: Sheet, axes: [Axis]) -> Bool {

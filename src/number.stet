@@ -270,6 +270,11 @@ pub fn Number.units(self, places: Places, rounding: Round) -> Units? {
   Units.of(try @digits.mul_div(1, powers_of_ten[-shift], rounding))
 }
 
+// Does the same, but takes a number with more than nine digits to be just beyond them.
+pub fn Number.units_or_beyond(self, places: Places, rounding: Round) -> Int {
+  @units(places, rounding) else @sign() * (max_units + 1)
+}
+
 pub fn Number.halves(self, places: Places) -> Halves? {
   claim (result is not none) == @fits(places)
   claim if result is some(halves) { halves == @floor(places) + @ceiling(places) }
@@ -411,4 +416,29 @@ pub fn units_text(units: Int, places: Places) -> Text {
   digits = units.abs().zero_pad(places + 1)
   point = digits.size - places
   "{sign}{digits[..point]}.{digits[point..]}"
+}
+
+// Returns the most places that all the numbers allow, or none if they're all zero.
+pub fn most_places(numbers: [Number]) -> Places? {
+  claim if result is none { numbers.all(each_one => each_one.sign() == 0) }
+  claim if result is some(most) {
+    numbers.any(each_one => each_one.rounded(most).abs() >= 100_000_000)
+  }
+
+  claim every places: Places {
+    if places <= (result else places) {
+      every each_one in numbers { each_one.fits(places) }
+    }
+  }
+
+  var most: Places? = none
+  for each_one in numbers { most = fewer(most, each_one.places_allowed()) }
+
+  most
+}
+
+// Returns the lower of two limits, where none is no limit.
+pub fn fewer(a: Places?, b: Places?) -> Places? {
+  limit = b else return a
+  min(a else limit, limit)
 }
