@@ -2,15 +2,16 @@
 //
 // The reader in reader.c.in does what `packed.Table.lookup` does, step for step, so a change to
 // one needs the same change to the other.
+import ./allowance { Stated, Tolerances }
 import ./axis { Axis, Breakpoints, Column, Ends }
 import ./number { Number, Places, Units }
 import ./packed { Bits, Scale, Table }
-import ./tolerance { Stated, Tolerance }
 
 const reader_template: [u8] = embed "reader.c.in"
 const line_width = 96
 const rounding_note = ", rounded from the table's "
 const tolerance_line = "//     -t "
+const zone_line = "//     --zone "
 
 // Each name in the file starts with the prefix.
 pub data Header { prefix: Text, tolerance: Stated, table: Table }
@@ -113,7 +114,8 @@ fn Header.introduction(self) -> Text {
     :units(units) => text.add("(within {units} at each original grid point)\n")
     :typed(typed) => {
       text.add("(within the following at each original grid point)\n")
-      text.add("{tolerance_line}{typed.text}\n")
+      text.add("{tolerance_line}{typed.overall.text}\n")
+      for zone in typed.zones { text.add("{zone_line}{zone.text()}\n") }
     }
   }
 
@@ -172,8 +174,9 @@ fn read_stated(after_name: Str, lines: [Str]) -> Stated? {
     return :units(try Units.of(units))
   }
 
-  typed = try lines.filter_map(line => line.strip_prefix(tolerance_line)).first()
-  :typed(try Tolerance.read(typed))
+  overall = try lines.filter_map(line => line.strip_prefix(tolerance_line)).first()
+  zones = lines.filter_map(line => line.strip_prefix(zone_line)).map(text => "{text}")
+  :typed(Tolerances.read(overall, zones) catch _ { return none })
 }
 
 fn read_column(line: Str) -> Column? {

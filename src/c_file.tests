@@ -37,11 +37,13 @@ test "a header reads back, whatever its columns are called" {
   expect Header.read(header.text()) == header
 }
 
-test "a header gives a percentage as it was typed, and reads back" {
-  typed = Tolerance.read("1.0%+5e-2") else panic("a tolerance")
+test "a header gives a percentage and each zone as they were typed, and reads back" {
+  typed = Tolerances.read("1.0%+5e-2", ["heat=-4:0.0,speed=1:2,0.2%", "\"a\" \\=0:1,3"])
   header = Header { ..sample(), tolerance: :typed(typed) }
   expect header.text()
-    .contains("0.01 (within the following at each original grid point)\n//     -t 1.0%+5e-2\n//\n")
+    .contains("0.01 (within the following at each original grid point)\n//     -t 1.0%+5e-2\n")
+  expect header.text()
+    .contains("5e-2\n//     --zone heat=-4:0.0,speed=1:2,0.2%\n//     --zone \"a\" \\=0:1,3\n//\n")
   expect Header.read(header.text()) == header
 }
 

@@ -4,6 +4,7 @@
 part proofs/check
 
 import parallel
+import ./allowance { Tolerances }
 import ./axis { Axis, entry_at, points }
 import ./c_file { Header }
 import ./grid { Grid, entry_of, has_columns_of, has_row_for, point_in, point_of }
@@ -13,20 +14,30 @@ import ./sheet { Sheet }
 import ./tolerance { Tolerance }
 
 // What the user is promised, in terms of the numbers that they gave and with no grid in between.
-pub spec fn keeps_promise(table: Table, sheet: Sheet, tolerance: Tolerance) -> Bool {
+pub spec fn keeps_promise(table: Table, sheet: Sheet, tolerances: Tolerances) -> Bool {
   has_columns_of(sheet, table.axes, table.value)
-    // Asked about any row's coordinates, the reader gives that row's value, within the tolerance.
-    and every row, value in sheet.values {
-      question = point_in(sheet, row, table.axes)
-      table.covers(question)
-        and answer_to(table, question) is some(answer)
-        and value.is_within(tolerance.margin(value, table.value.places), answer, table.value.places)
+    // Asked about any row's coordinates, the reader gives that row's value, within -t whatever
+    // the zones say, and within the tolerance of each zone that covers it.
+    and every row in 0..sheet.values.size {
+      answers_within(table, sheet, row, tolerances.overall) and every zone in tolerances.zones {
+        if zone.covers(sheet, row) { answers_within(table, sheet, row, zone.tolerance) }
+      }
     }
     // So each axis covers every row. It also starts and ends on one, and so goes no further.
     and every i, axis in table.axes {
       has_coordinate(sheet, i, axis.column.places, axis.first())
         and has_coordinate(sheet, i, axis.column.places, axis.last())
     }
+}
+
+spec fn answers_within(table: Table, sheet: Sheet, row: Int, tolerance: Tolerance) -> Bool {
+  require 0 <= row < sheet.values.size, table.axes.size < sheet.names.size
+
+  (value, places) = (sheet.values[row], table.value.places)
+  question = point_in(sheet, row, table.axes)
+  table.covers(question)
+    and answer_to(table, question) is some(answer)
+    and value.is_within(tolerance.margin(value, places), answer, places)
 }
 
 spec fn has_coordinate(sheet: Sheet, column: Int, places: Int, units: Int) -> Bool {
@@ -40,9 +51,9 @@ pub fn passes(grid: Grid, text: Str) -> Bool {
 
   // A text that passes keeps the promise for whatever input the grid stands for.
   claim every sheet: Sheet {
-    every tolerance: Tolerance {
-      if result and grid.stands_for(sheet, tolerance) {
-        Header.read(text) is some(header) and keeps_promise(header.table, sheet, tolerance)
+    every tolerances: Tolerances {
+      if result and grid.stands_for(sheet, tolerances) {
+        Header.read(text) is some(header) and keeps_promise(header.table, sheet, tolerances)
       }
     }
   }
@@ -50,11 +61,11 @@ pub fn passes(grid: Grid, text: Str) -> Bool {
   header = Header.read(text) else return false
   if not is_faithful(grid, header.table) { return false }
   prove every sheet: Sheet {
-    every tolerance: Tolerance {
-      if grid.stands_for(sheet, tolerance) { keeps_promise(header.table, sheet, tolerance) }
+    every tolerances: Tolerances {
+      if grid.stands_for(sheet, tolerances) { keeps_promise(header.table, sheet, tolerances) }
     }
   } by {
-    promise_follows(grid, header.table, sheet, tolerance)
+    promise_follows(grid, header.table, sheet, tolerances)
   }
 
   true

@@ -1,10 +1,11 @@
 // The original table, with its entries in order and its numbers in the reader's integer units.
 part proofs/grid
 
+import ./allowance { Stated, Tolerances }
 import ./axis { Axis, Breakpoints, Column, Ends, entry_at, is_grid_point, points }
 import ./number { Halves, Number, Places, Units, divides }
 import ./sheet { Problem, Sheet, slot }
-import ./tolerance { Stated, Tolerance }
+import ./zone { Area }
 
 // Entries are in order with the last axis changing fastest.
 pub data Grid {
@@ -14,11 +15,13 @@ pub data Grid {
   lines: List<Size>,  // Where each entry was in the input.
   allowances: Allowances,
   tolerance: Stated,
+  zone_sizes: List<Size>,  // How many entries each zone covers.
 }
   where 0 < axes.size <= axis.max_points,
     axis.point_count(axes) == values.size,
     lines.size == values.size,
-    if allowances is :each(own) { own.size == values.size } else { true }
+    if allowances is :each(own) { own.size == values.size } else { true },
+    zone_sizes.size == tolerance.zones().size
 
 // How many units an answer may be off by. Thinning reads this at each entry many times over, so one
 // that's the same everywhere is stored once.
@@ -69,8 +72,8 @@ pub spec fn has_columns_of(sheet: Sheet, axes: [Axis], value: Column) -> Bool {
     }
 }
 
-// Whether the grid is the user's own table and tolerance.
-pub spec fn Grid.stands_for(self, sheet: Sheet, tolerance: Tolerance) -> Bool {
+// Whether the grid is the user's own table and tolerances.
+pub spec fn Grid.stands_for(self, sheet: Sheet, tolerances: Tolerances) -> Bool {
   places = @value.places
   has_columns_of(sheet, @axes, @value)
     and every row, value in sheet.values {
@@ -78,7 +81,7 @@ pub spec fn Grid.stands_for(self, sheet: Sheet, tolerance: Tolerance) -> Bool {
       is_grid_point(@axes, point_in(sheet, row, @axes))
         and @values[entry] == value.floor(places) + value.ceiling(places)
         and @lines[entry] == sheet.lines[row]
-        and @allowance(entry) == tolerance.allowance(value, places)
+        and tolerances.gives(@allowance(entry), sheet, row, places)
     }
     and has_no_gap(sheet, @axes)
     and has_no_repeat(sheet, @axes)
@@ -105,9 +108,9 @@ spec fn has_no_repeat(sheet: Sheet, axes: [Axis]) -> Bool {
 }
 
 // `places` has the units that the user chose for some columns.
-pub fn Grid.of_sheet(sheet: Sheet, tolerance: Tolerance, places: Map<Text, Places>) -> Grid
+pub fn Grid.of_sheet(sheet: Sheet, tolerances: Tolerances, places: Map<Text, Places>) -> Grid
     fails Problem {
-  claim if succeeds { result.stands_for(sheet, tolerance) }
+  claim if succeeds { result.stands_for(sheet, tolerances) }
 
   if sheet.values.is_empty() { fail Problem { message: "the table has no entries" } }
   for name, _ in places {
@@ -133,7 +136,8 @@ pub fn Grid.of_sheet(sheet: Sheet, tolerance: Tolerance, places: Map<Text, Place
   }
 
   name = sheet.names[axes.size]
-  value = value_column(name, sheet.values, tolerance, places.get(name))
+  areas = tolerances.zones.map(zone => Area(zone, sheet))
+  value = value_column(name, sheet, tolerances, areas, places.get(name))
   rows = rows_in_order(sheet, axes, ranks)
   prove every row in 0..sheet.values.size { is_grid_point(axes, point_in(sheet, row, axes)) } by {
     rows_are_on_the_grid(sheet, row, axes, ranks)
@@ -141,13 +145,13 @@ pub fn Grid.of_sheet(sheet: Sheet, tolerance: Tolerance, places: Map<Text, Place
 
   for i, axis in axes { refuse_moved_ends(axis, sheet.coordinates[i]) }
 
-  (allowances, stated): (Allowances, Stated) = if tolerance.plain_amount() is some(amount) {
+  (allowances, stated): (Allowances, Stated) = if tolerances.plain_amount() is some(amount) {
     units = amount.units(value.places, :floor) else never
     (:same(u32(units)), :units(units))
   } else {
     (
-      :each(rows.map(row => tolerance.allowance(sheet.values[row], value.places))),
-      :typed(tolerance),
+      :each(rows.map(row => tolerances.allowance(areas, sheet, row, value.places))),
+      :typed(tolerances),
     )
   }
 
@@ -158,6 +162,7 @@ pub fn Grid.of_sheet(sheet: Sheet, tolerance: Tolerance, places: Map<Text, Place
     lines: rows.map(row => sheet.lines[row]),
     allowances,
     tolerance: stated,
+    zone_sizes: areas.map(area => area.entry_count(sheet)),
   }
 
   refuse_unreachable_entries(grid)
@@ -309,50 +314,42 @@ pub fn rounded_as_packed(axis: Axis, coordinate: Number) -> Int? {
 }
 
 // By default an allowance is at least 100 units, so that the reader's rounding uses little of it.
-fn value_column(name: Str, values: [Number], tolerance: Tolerance, chosen: Places?) -> Column
-    fails Problem {
+fn value_column(
+  name: Str,
+  sheet: Sheet,
+  tolerances: Tolerances,
+  areas: [Area],
+  chosen: Places?,
+) -> Column fails Problem {
+  proved require tolerances.has_areas(areas, sheet)
   claim if succeeds {
     result.name == name and (chosen is none or result.places == chosen)
   }
 
   claim if succeeds {
-    every value in values { value.fits(result.places) }
+    every value in sheet.values { value.fits(result.places) }
   }
 
-  claim if succeeds and tolerance.plain_amount() is some(amount) { amount.fits(result.places) }
+  claim if succeeds and tolerances.plain_amount() is some(amount) { amount.fits(result.places) }
 
   claim if chosen is none { succeeds }
 
   // A plain amount is stated in the answer's units, so they have to hold it too.
-  plain = tolerance.plain_amount()
+  plain = tolerances.plain_amount()
   wanted = if plain is some(amount) and amount.places_allowed() is some(nine_digits) {
     max(nine_digits - 6, amount.places_needed())
   } else {
-    places_for_allowances(values, tolerance)
+    tolerances.places_wanted(areas, sheet)
   }
 
-  most = number.fewer(number.most_places(values), plain?.places_allowed()) else number.max_places
+  most =
+    number.fewer(number.most_places(sheet.values), plain?.places_allowed()) else number.max_places
   places = chosen else min(max(wanted, 0), most)
   if places > most {
     fail Problem { message: "--places: {name} can have at most {most}" }
   }
 
   Column { name, places }
-}
-
-// Returns the fewest places, from 0 up, that make each allowance above 0 at least 100 units, and
-// hold exactly each value whose allowance is 0.
-fn places_for_allowances(values: [Number], tolerance: Tolerance) -> Places {
-  var places: Places = 0
-  for value in values {
-    if tolerance.holds_exactly(value) {
-      places = max(places, value.places_needed())
-    } else {
-      while places < number.max_places and tolerance.allowance(value, places) < 100 { places += 1 }
-    }
-  }
-
-  places
 }
 
 spec fn are_all_ranks(ranks: [List<Size>], sheet: Sheet, axes: [Axis]) -> Bool {

@@ -151,3 +151,25 @@ test "--places still sets the unit, and each allowance is rounded down to it" {
   expect problem_in("x v; 0 19.5; 1 5", "10%", [("v", 0)]) == "none"
   expect problem_in("x v; 0 19", "1%", [("v", 8)]) == "--places: v can have at most 7"
 }
+
+test "an entry's allowance is the smallest that -t and its zones give, in any order" {
+  var zones: List<Text> = ["x=1:2,y=0:0,1%", "x=2:9,5", "y=0:1,1e30"]
+  if each(false, true) { zones.reverse() }
+  grid = grid_of("x y v; 2 1 900; 2 0 900; 1 0 -200; 1 1 200; 0 0 10; 0 1 900", "10%", zones: zones)
+  expect grid.value.places == 2 and grid.allowances == :each([100, 9000, 200, 2000, 500, 500])
+  expect grid.zone_sizes[1] == 2 and grid.zone_sizes.sum() == 10
+}
+
+test "a zone sets the unit by just the entries that it covers" {
+  text = "x v; 0 1.23456; 1 1000.5"
+  expect grid_of(text, "500", zones: ["x=1:1,1%"]).value.places == 1
+  expect grid_of(text, "500", zones: ["x=0:0,1%"]).value.places == 4
+  expect grid_of(text, "500", zones: ["x=1:1,0"]).value.places == 1
+  expect grid_of(text, "500", zones: ["x=0:0,0"]).value.places == 5
+
+  // An entry that one tolerance holds exactly needs no finer unit for another.
+  expect grid_of(text, "500", zones: ["x=1:1,0", "x=1:1,1e-3"]).value.places == 1
+
+  // A plain -t no longer has to fit in nine digits.
+  expect grid_of(text, "1e20", zones: ["x=0:0,0.01"]).allowances == :each([100, u32.max_value()])
+}

@@ -1,19 +1,20 @@
 // Ways for the tests to make a Grid.
 import random
+import ./allowance { Tolerances }
 import ./grid { Grid }
 import ./number { Places }
 import ./sheet { Sheet }
-import ./tolerance { Tolerance }
 
 // The lines may be separated by semicolons.
-pub fn grid_of(text: Str, tolerance: Str, places: [(Text, Places)] = []) -> Grid {
+pub fn grid_of(
+  text: Str,
+  tolerance: Str,
+  places: [(Text, Places)] = [],
+  zones: [Text] = [],
+) -> Grid {
   var sheet = Sheet()
   for line in text.replace(";", "\n").lines() { sheet.add_line(line) }
-  Grid.of_sheet(
-    sheet,
-    Tolerance.read(tolerance) else panic("a tolerance"),
-    Map.of_pairs(copy places),
-  )
+  Grid.of_sheet(sheet, Tolerances.read(tolerance, zones), Map.of_pairs(copy places))
 }
 
 type Length = Int where 1 <= it <= 7
@@ -27,7 +28,15 @@ pub data Sample {
   texture: Texture,
   tolerance: u8,
   percent: u8? = none,
+  zones: [SampleZone?; 2] = [none, none],
   seed: u32,
+}
+
+// Its ranges are drawn from the sample's seed.
+pub data SampleZone { tolerance: u8, percent: u8? }
+
+fn tolerance_text(hundredths: u8, percent: u8?) -> Text {
+  if percent is some(tenths) { "{tenths}e-1%+{hundredths}e-2" } else { "{hundredths}e-2" }
 }
 
 pub fn Sample.grid(self) -> Grid {
@@ -51,6 +60,16 @@ pub fn Sample.grid(self) -> Grid {
     text.add(";{row.map(x => "{x}").join(" ")} {hundredths}e-2")
   }
 
-  percent = if @percent is some(tenths) { "{tenths}e-1%+" } else { "" }
-  grid_of(text, "{percent}{@tolerance}e-2")
+  zones = @zones.filter_map(zone => zone).map(zone => {
+    var ranges = ""
+    for i, x in rows[rng.below(rows.size)] {
+      if i == lengths.size - 1 or rng.below(2) == 0 {
+        ranges.add("x{i}={x - rng.below(9)}:{x + rng.below(9)},")
+      }
+    }
+
+    ranges + tolerance_text(zone.tolerance, zone.percent)
+  })
+
+  grid_of(text, tolerance_text(@tolerance, @percent), zones: zones)
 }

@@ -4,6 +4,7 @@ must only panic explicitly
 import cli
 import io
 import system
+import ./allowance { Tolerances }
 import ./c_file { Header }
 import ./check
 import ./grid { Grid }
@@ -12,26 +13,27 @@ import ./question { Refusal }
 import ./report
 import ./sheet { Problem, Sheet }
 import ./thinning
-import ./tolerance { Tolerance }
 
 // The only thing that's ever saved is a text that has just passed the check.
 claim before io.save(_, bytes) {
   last check.passes(_, text) returned true and bytes == text.bytes
 }
 
-// The check was against the table and the tolerance that the command line names, and the text keeps
-// the promise for those.
+// The check was against the table and the tolerances that the command line names, and the text
+// keeps the promise for those.
 claim before io.save(_, bytes) {
   any cli.read<Options>(_, _, _, _, _) returned options {
     options.command is :pack(named, asked)
-      and Tolerance.read(asked.tolerance) is some(tolerance)
+      and last Tolerances.read(overall, zones) returned tolerances
+      and overall == asked.tolerance
+      and zones == asked.zones
       and last read_sheet(input) returned sheet
       and input == named.path()
       and last check.passes(checked, text) returned true
       and bytes == text.bytes
-      and checked.stands_for(sheet, tolerance)
+      and checked.stands_for(sheet, tolerances)
       and Header.read(text) is some(header)
-      and check.keeps_promise(header.table, sheet, tolerance)
+      and check.keeps_promise(header.table, sheet, tolerances)
   }
 }
 
@@ -60,23 +62,27 @@ type Command =
   | ask(header: cli.File, coordinates: List<Text>)  // ask a packed table, as in speed=900 heat=20
 
 data Pack {
-  tolerance: Text,             // how far an answer may be from an entry: 0.05, 1% or 1%+0.05
-  out: cli.File,               // the C header to write
-  places: List<Text>,          // have the reader count a column with N decimal places
+  tolerance: Text,  // how far an answer may be from an entry: 0.05, 1% or 1%+0.05
+  zones: List<Text>,  // also hold a part of the table to a tolerance, as in speed=1400:1600,0.2%
+  out: cli.File,  // the C header to write
+  places: List<Text>,  // have the reader count a column with N decimal places
   entries: report.Listed = 3,  // name up to N entries for each breakpoint, worst first
 }
 
 Options is cli.Cli { command as "COMMAND" }
 
 Pack is cli.Cli {
-  tolerance as "-t --tolerance TOLERANCE", out as "-o --out FILE", places as "--places NAME=N"
+  tolerance as "-t --tolerance TOLERANCE",
+  zones as "--zone ZONE",
+  out as "-o --out FILE",
+  places as "--places NAME=N"
 }
 
 // Unlike an io.Error from reading, this exits with 3.
 data WriteFailed { message: Text }
 
 fn pack(input: Path?, options: Pack) {
-  tolerance = read_tolerance(options.tolerance)
+  tolerances = Tolerances.read(options.tolerance, options.zones)
   places = read_places(options.places)
   if input is some(path) and io.is_same_file(path, options.out.path()) {
     fail Problem { message: "--out is the input, which would be lost" }
@@ -87,7 +93,7 @@ fn pack(input: Path?, options: Pack) {
     fail Problem { message: "--out holds a table, which would be lost" }
   }
 
-  grid = Grid.of_sheet(read_sheet(input), tolerance, places)
+  grid = Grid.of_sheet(read_sheet(input), tolerances, places)
   draft = thinning.thin(grid)
   table = draft.table(grid)
   text = Header {
@@ -128,10 +134,6 @@ fn holds_table(path: Path) -> Bool {
 
 fn failed_its_check() -> never {
   panic("the packed table failed its check, so it wasn't written")
-}
-
-fn read_tolerance(text: Str) -> Tolerance {
-  Tolerance.read(text) else fail Problem { message: "--tolerance: {tolerance.complaint(text)}" }
 }
 
 fn read_places(choices: [Text]) -> Map<Text, Places> {

@@ -77,7 +77,7 @@ fn summary(grid: Grid, draft: Draft) -> Text {
   cells = if sizes == "1" { "1 cell" } else { "{sizes} cells" }
   within = match grid.tolerance {
     :units(units) => value.text(units)
-    :typed(tolerance) => tolerance.text
+    :typed(typed) => typed.overall.text
   }
 
   var text = """
@@ -86,6 +86,11 @@ fn summary(grid: Grid, draft: Draft) -> Text {
     The reader was asked about every entry, and answered within {within}.
 
     """
+
+  for i, zone in grid.tolerance.zones() {
+    entries = grid.zone_sizes[i].with_noun("entry", "entries")
+    text.add("In the zone {zone.place}, it answered {entries} within {zone.tolerance.text}.\n")
+  }
 
   for axis in grid.axes {
     if axis.column.rounded_from is not none {

@@ -1,12 +1,9 @@
 // A tolerance as a data sheet gives it: an amount, a percentage of the value, or both.
-import ./number { Number, Places, Ratio, Units }
+import ./number { Number, Places, Ratio }
 
 // `text` is what the user typed. A part that it leaves out is 0.
 pub data Tolerance { text: Text, percent: Number, amount: Number }
   where percent.sign() >= 0, amount.sign() >= 0
-
-// How the header and the report give the tolerance. A plain amount is given in the answer's units.
-pub type Stated = units(Units) | typed(Tolerance)
 
 pub spec fn Tolerance.margin(self, value: Number, places: Int) -> Ratio {
   value.margin(@percent, @amount, places)

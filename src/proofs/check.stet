@@ -1,48 +1,53 @@
 // Why a table that's faithful to the grid keeps the promise about the user's own numbers.
 part of check
 
-proof fn promise_follows(grid: Grid, table: Table, sheet: Sheet, tolerance: Tolerance) {
-  require grid.stands_for(sheet, tolerance), is_faithful(grid, table)
-  claim keeps_promise(table, sheet, tolerance)
+proof fn promise_follows(grid: Grid, table: Table, sheet: Sheet, tolerances: Tolerances) {
+  require grid.stands_for(sheet, tolerances), is_faithful(grid, table)
+  claim keeps_promise(table, sheet, tolerances)
 
   prove has_columns_of(sheet, table.axes, table.value)
-  prove every row, value in sheet.values {
-    answer_to(table, point_in(sheet, row, table.axes)) is some(answer)
-      and value.is_within(tolerance.margin(value, table.value.places), answer, table.value.places)
+  prove every row in 0..sheet.values.size {
+    answers_within(table, sheet, row, tolerances.overall) and every zone in tolerances.zones {
+      if zone.covers(sheet, row) { answers_within(table, sheet, row, zone.tolerance) }
+    }
   } by {
-    row_is_answered(grid, table, sheet, tolerance, row)
+    row_is_answered(grid, table, sheet, tolerances, row)
   }
 
   prove every i, axis in table.axes {
     has_coordinate(sheet, i, axis.column.places, axis.first())
       and has_coordinate(sheet, i, axis.column.places, axis.last())
   } by {
-    ends_are_coordinates(grid, sheet, tolerance, i)
+    ends_are_coordinates(grid, sheet, tolerances, i)
   }
 }
 
-proof fn row_is_answered(grid: Grid, table: Table, sheet: Sheet, tolerance: Tolerance, row: Int) {
-  require grid.stands_for(sheet, tolerance), is_faithful(grid, table), 0 <= row < sheet.values.size
-  claim answer_to(table, point_in(sheet, row, table.axes)) is some(answer)
-    and sheet.values[row].is_within(
-      tolerance.margin(sheet.values[row], table.value.places),
-      answer,
-      table.value.places,
-    )
+proof fn row_is_answered(grid: Grid, table: Table, sheet: Sheet, tolerances: Tolerances, row: Int) {
+  require grid.stands_for(sheet, tolerances), is_faithful(grid, table), 0 <= row < sheet.values.size
+  claim answers_within(table, sheet, row, tolerances.overall)
+  claim every zone in tolerances.zones {
+    if zone.covers(sheet, row) { answers_within(table, sheet, row, zone.tolerance) }
+  }
 
+  (value, places) = (sheet.values[row], grid.value.places)
   point = point_in(sheet, row, grid.axes)
   entry = entry_of(sheet, row, grid.axes)
   axis.entries_differ(grid.axes, point, point_of(grid.axes, entry), grid.axes.size)
   prove point_in(sheet, row, table.axes) == point
   if answer_at(grid, table, entry) is some(answer) {
-    margin = tolerance.margin(sheet.values[row], grid.value.places)
-    number.passing_in_halves_is_enough(sheet.values[row], margin, answer, grid.value.places)
+    prove every tolerance: Tolerance {
+      if grid.allowance(entry) <= tolerance.allowance(value, places) {
+        answers_within(table, sheet, row, tolerance)
+      }
+    } by {
+      number.passing_in_halves_is_enough(value, tolerance.margin(value, places), answer, places)
+    }
   }
 }
 
 // The grid's first and last entries have rows, and are at the ends of every axis.
-proof fn ends_are_coordinates(grid: Grid, sheet: Sheet, tolerance: Tolerance, i: Int) {
-  require grid.stands_for(sheet, tolerance), 0 <= i < grid.axes.size
+proof fn ends_are_coordinates(grid: Grid, sheet: Sheet, tolerances: Tolerances, i: Int) {
+  require grid.stands_for(sheet, tolerances), 0 <= i < grid.axes.size
   claim has_coordinate(sheet, i, grid.axes[i].column.places, grid.axes[i].first())
   claim has_coordinate(sheet, i, grid.axes[i].column.places, grid.axes[i].last())
 

@@ -1,0 +1,89 @@
+// What each entry is allowed, once -t and the zones that cover it are taken together.
+import ./number { Number, Places, Units }
+import ./sheet { Problem, Sheet }
+import ./tolerance { Tolerance }
+import ./zone { Area, Zone }
+
+pub data Tolerances { overall: Tolerance, zones: List<Zone> }
+
+// How the header and the report give the tolerances. A plain amount is given in the answer's units.
+pub type Stated = units(Units) | typed(Tolerances)
+
+pub fn Stated.zones(self) -> [Zone] {
+  if self is :typed(typed) { typed.zones } else { [] }
+}
+
+pub fn Tolerances.read(overall: Str, zones: [Text]) -> Tolerances fails Problem {
+  claim if succeeds {
+    Tolerance.read(overall) == result.overall and result.zones.size == zones.size
+  }
+
+  claim if succeeds {
+    every i, text in zones { Zone.read(text) == result.zones[i] }
+  }
+
+  Tolerances {
+    overall: Tolerance.read(overall)
+      else fail Problem { message: "--tolerance: {tolerance.complaint(overall)}" },
+    zones: zones.map(text => Zone.read(text)),
+  }
+}
+
+// Returns the amount if there's no percentage and no zone.
+pub fn Tolerances.plain_amount(self) -> Number? {
+  if @zones.is_empty() { @overall.plain_amount() } else { none }
+}
+
+// Whether the allowance is the smallest that -t and the row's zones give.
+pub spec fn Tolerances.gives(self, allowance: u32, sheet: Sheet, row: Int, places: Places) -> Bool {
+  require 0 <= row < sheet.values.size
+
+  value = sheet.values[row]
+  allowance <= @overall.allowance(value, places)
+    and every zone in @zones {
+      if zone.covers(sheet, row) { allowance <= zone.tolerance.allowance(value, places) }
+    }
+    and (allowance == @overall.allowance(value, places) or any zone in @zones {
+      zone.covers(sheet, row) and allowance == zone.tolerance.allowance(value, places)
+    })
+}
+
+pub spec fn Tolerances.has_areas(self, areas: [Area], sheet: Sheet) -> Bool {
+  areas.size == @zones.size
+    and every i, area in areas { area.zone == @zones[i] and area.lies_on(sheet) }
+}
+
+pub fn Tolerances.allowance(self, areas: [Area], sheet: Sheet, row: Size, places: Places) -> u32 {
+  proved require @has_areas(areas, sheet), row < sheet.values.size
+  claim @gives(result, sheet, row, places)
+
+  value = sheet.values[row]
+  var smallest = @overall.allowance(value, places)
+  for area in areas {
+    if area.covers(sheet, row) {
+      smallest = min(smallest, area.zone.tolerance.allowance(value, places))
+    }
+  }
+
+  smallest
+}
+
+// Returns the fewest places, from 0 up, that make each allowance above 0 at least 100 units, and
+// hold exactly each value whose allowance is 0.
+pub fn Tolerances.places_wanted(self, areas: [Area], sheet: Sheet) -> Places {
+  proved require @has_areas(areas, sheet)
+
+  var places: Places = 0
+  for row, value in sheet.values {
+    if @overall.holds_exactly(value)
+        or areas.any(area => area.zone.tolerance.holds_exactly(value) and area.covers(sheet, row)) {
+      places = max(places, value.places_needed())
+    } else {
+      while places < number.max_places and @allowance(areas, sheet, row, places) < 100 {
+        places += 1
+      }
+    }
+  }
+
+  places
+}
