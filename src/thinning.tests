@@ -119,3 +119,17 @@ test "each entry is held to its own allowance" {
   expect thin(Grid { ..plain, allowances: :each([1, 1, 1, 0, 1]) }).kept(0) == [0, 3, 4]
   expect thin(Grid { ..plain, allowances: :each([1, 0, 1, 1, 1]) }).kept(0) == [0, 1, 4]
 }
+
+test "an entry that's held exactly doesn't make every code exact" {
+  // Exact codes would need 15 bits. With 8, a step is under 1% of 100.
+  lines = List.filled_by(60, x => "{x + 1} {10_000 + x * x * 3 + x % 2}e-2")
+  grid = grid_of("x v; 0 0;{lines.join(";")}", "1%")
+  draft = thin(grid)
+  expect draft.scale.bits <= 8 and is_within_tolerance(grid, draft.table(grid))
+}
+
+test "an allowance of more than nine digits can all be spent" {
+  text = "x v; 0 -9e8; 1 9e8; 2 -9e8"
+  expect breakpoints_left(text, "100%+9e8") == [[0, 2]]
+  expect breakpoints_left(text, "100%+899999999") == [[0, 1, 2]]
+}

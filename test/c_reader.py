@@ -98,11 +98,47 @@ def check_interpolation(header):
     widths_tried.add(bits)
 
 
-def try_table(axes, value_at, tolerance):
+def allowance(tolerance, value):
+    percent, _, amount = tolerance.rpartition("%")
+    return Fraction(percent or 0) / 100 * abs(value) + Fraction(amount or 0)
+
+
+def covers(ranges, point):
+    """Nine digits drop a float's stray ones, and none of these tables has more."""
+    return all(Fraction(low) <= Fraction("%.9g" % float(point[i])) <= Fraction(high) for i, (low, high) in ranges.items())
+
+
+def check_allowances(report, rows, allowances, unit):
+    """With a percentage or a zone, the unit follows from the allowances, and the report quotes them."""
+    values = [Fraction(row[-1]) for row in rows]
+
+    def is_fine_enough(unit):
+        return all(allowed >= 100 * unit if allowed else value % unit == 0 for value, allowed in zip(values, allowances))
+
+    assert is_fine_enough(unit) or max(map(abs, values)) >= 10**8 * unit, unit
+    assert unit == 1 or not is_fine_enough(10 * unit), unit
+
+    for reason in report.split(" is kept by ")[1:]:
+        ranks = []
+        for line, read, allowed in re.findall(r"line (\d+), .* would read (\S+), off by \S+, allowed (\S+)\n", reason):
+            row = int(line) - 2
+            error = abs(Fraction(read) - values[row])
+            assert Fraction(allowed) == allowances[row] // unit * unit < error, (line, read, allowed)
+            halfway = Fraction(math.floor(error / unit) + math.ceil(error / unit), 2)
+            multiple = halfway / Fraction(allowed) if Fraction(allowed) else math.inf
+            ranks.append((-multiple, -halfway, [Fraction(x) for x in rows[row][:-1]]))
+
+        assert ranks and ranks == sorted(ranks), reason
+
+
+def try_table(axes, value_at, tolerance, zones=()):
+    """A zone is its ranges, by the number of each axis, and its tolerance. Returns the size in bytes."""
     rows = [[str(x) for x in point] + [str(value_at(*point))] for point in itertools.product(*axes)]
     random.shuffle(rows)
     names = ["x%d */ ??/ \\" % i for i in range(len(axes))] + ["value"]
-    run(PROGRAM, "pack", "-", "-t", tolerance, "-o", "t.h", text="\n".join(map(",".join, [names] + rows)))
+    places = [",".join("%s=%s:%s" % (names[i], *ends) for i, ends in ranges.items()) for ranges, _ in zones]
+    options = ["--zone=%s,%s" % (place, own) for place, (_, own) in zip(places, zones)]
+    report = run(PROGRAM, "pack", "-", "-t", tolerance, *options, "-o", "t.h", text="\n".join(map(",".join, [names] + rows)))
     run("cc", *STRICT, "-fsanitize=undefined", "-fno-sanitize-recover", "driver.c", "-o", "reader")
 
     header = open("t.h").read()
@@ -113,9 +149,22 @@ def try_table(axes, value_at, tolerance):
     def question_for(point):
         return [round(Fraction(str(x)) / unit) for x, unit in zip(point, units)]
 
-    for row, (status, answer) in zip(rows, ask_c([question_for(row[:-1]) for row in rows])):
+    allowances = [
+        min(allowance(own, Fraction(row[-1])) for ranges, own in [({}, tolerance), *zones] if covers(ranges, row))
+        for row in rows
+    ]
+
+    for row, allowed, (status, answer) in zip(rows, allowances, ask_c([question_for(row[:-1]) for row in rows])):
         assert status == 0, row
-        assert abs(answer * answer_unit - Fraction(row[-1])) <= Fraction(tolerance), (row, answer)
+        assert abs(answer * answer_unit - Fraction(row[-1])) <= allowed, (row, answer)
+
+    if zones or "%" in tolerance:
+        check_allowances(report, rows, allowances, answer_unit)
+
+    for place, (ranges, own), line in zip(places, zones, report.splitlines()[3:]):
+        count = sum(covers(ranges, row) for row in rows)
+        entries = "1 entry" if count == 1 else "{:,} entries".format(count)
+        assert line == "In the zone %s, it answered %s within %s." % (place, entries, own), line
 
     lows, highs = question_for(map(min, axes)), question_for(map(max, axes))
     for i in range(len(axes)):
@@ -130,6 +179,7 @@ def try_table(axes, value_at, tolerance):
         assert status == 0 and Fraction(run(PROGRAM, "ask", "t.h", *words)) == answer * answer_unit, words
 
     check_interpolation(header)
+    return int(re.search(r"into (\S+) bytes", report)[1].replace(",", ""))
 
 
 def try_together(readers):
@@ -150,6 +200,10 @@ def pump(speed, pressure, heat):
     return speed / 30 * math.sqrt(1 - pressure / (4 + speed / 400)) * (1 - 3e-5 * (heat - 20) ** 2)
 
 
+def power(speed, pressure, heat):
+    return "%.6g" % ((speed / 1000) ** 3 * (1 + 0.1 * pressure - 0.004 * pressure**2) * (1 + 0.3 * math.exp(-heat / 25)))
+
+
 def main():
     if not shutil.which("cc"):
         open(os.environ["SKIP_FILE"], "w").write("there's no C compiler")
@@ -160,6 +214,16 @@ def main():
     pump_axes = [range(500, 3601, 100), [i * 0.1 for i in range(41)], range(-20, 91, 10)]
     for tolerance in ["2", "0.05", "0.0001"]:
         try_table(pump_axes, pump, tolerance)
+
+    # The power runs from 0.027 to 97, so an amount that held 1% everywhere would remove nothing.
+    power_axes = [range(300, 3601, 50), [i / 4 for i in range(41)], range(0, 121, 4)]
+    assert try_table(power_axes, power, "1%") < 12000
+    try_table(power_axes, power, "1%+0.05", [({0: ("1400", "1600"), 1: ("2", "4")}, "0.2%")])
+
+    # Zones that overlap, end between grid points, reach past the table or are looser than -t.
+    zones = [({1: ("0.25", "0.3")}, "0.01"), ({2: ("-99", "5"), 0: ("2950", "9e9")}, "0.1%+0.002"), ({0: ("0", "700")}, "9")]
+    try_table(pump_axes, pump, "2", zones)
+    try_table([range(-20, 21), range(9)], lambda x, y: x**3 * (y - 4) / 8, "5%", [({0: ("7", "7"), 1: ("1", "1")}, "0")])
 
     # The compiler refuses any floating point here, and there's no C library to lean on.
     if platform.machine() in ["x86_64", "aarch64"]:

@@ -6,7 +6,8 @@ awk 'BEGIN {
   print "x,y,z,v"
   for (x = 0; x < 200; x++) for (y = 0; y < 200; y++) for (z = 0; z < 200; z++)
     printf "%d,%d,%d,%d\n", x, y, z, x * x + y * y + z * z
-}' | "$PROGRAM" pack - -t 100 -o bowl.h > report
+}' > bowl.csv
+"$PROGRAM" pack - -t 100 -o bowl.h < bowl.csv > report
 
 # An equal share of the tolerance allows strides of 11, which is 20 breakpoints on each axis.
 grep -q '^Packed 8,000,000 entries' report
@@ -14,6 +15,12 @@ awk '/ keeps / { axes++; if ($3 > 21) too_many = 1 } END { exit too_many || axes
 answer=$("$PROGRAM" ask bowl.h x=37 y=101 z=198)
 [ "$answer" -ge 50674 ]
 [ "$answer" -le 50874 ]
+
+# Here each entry has an allowance of its own.
+"$PROGRAM" pack bowl.csv -t 1%+10 --zone x=30:40,y=100:999,0.1% --zone z=198:198,60 -o bowl.h > report
+rm bowl.csv
+grep -q '^In the zone x=30:40,y=100:999, it answered 220,000 entries within 0.1%.$' report
+"$PROGRAM" ask bowl.h x=37 y=101 z=198 | awk '{ error = $1 - 50774 } END { exit NR != 1 || error > 50.774 || error < -50.774 }'
 
 # Removing these one at a time would take half a million million steps.
 awk 'BEGIN { print "x v"; for (x = 0; x < 1000000; x++) print x, (x < 123456 ? x : 123456) }' > ramp.txt
