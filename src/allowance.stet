@@ -36,6 +36,8 @@ pub fn Tolerances.plain_amount(self) -> Number? {
 
 // Whether the allowance is the smallest that -t and the row's zones give.
 pub spec fn Tolerances.gives(self, allowance: u32, sheet: Sheet, row: Int, places: Places) -> Bool {
+  opaque
+
   require 0 <= row < sheet.values.size
 
   value = sheet.values[row]

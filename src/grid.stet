@@ -145,16 +145,7 @@ pub fn Grid.of_sheet(sheet: Sheet, tolerances: Tolerances, places: Map<Text, Pla
 
   for i, axis in axes { refuse_moved_ends(axis, sheet.coordinates[i]) }
 
-  (allowances, stated): (Allowances, Stated) = if tolerances.plain_amount() is some(amount) {
-    units = amount.units(value.places, :floor) else never
-    (:same(u32(units)), :units(units))
-  } else {
-    (
-      :each(rows.map(row => tolerances.allowance(areas, sheet, row, value.places))),
-      :typed(tolerances),
-    )
-  }
-
+  (allowances, stated) = allowances_for(sheet, rows, tolerances, areas, value.places)
   grid = Grid {
     axes,
     value,
@@ -165,8 +156,45 @@ pub fn Grid.of_sheet(sheet: Sheet, tolerances: Tolerances, places: Map<Text, Pla
     zone_sizes: areas.map(area => area.entry_count(sheet)),
   }
 
+  prove every row in 0..sheet.values.size {
+    tolerances.gives(grid.allowance(entry_of(sheet, row, grid.axes)), sheet, row, grid.value.places)
+  }
+
   refuse_unreachable_entries(grid)
   grid
+}
+
+// Returns the allowances of these rows, and how to state them.
+fn allowances_for(
+  sheet: Sheet,
+  rows: [u32],
+  tolerances: Tolerances,
+  areas: [Area],
+  places: Places,
+) -> (Allowances, Stated) {
+  proved require tolerances.has_areas(areas, sheet), every row in rows { row < sheet.values.size }
+  proved require if tolerances.plain_amount() is some(amount) { amount.fits(places) }
+  claim result.1.zones() == tolerances.zones
+  claim match result.0 {
+    :same(allowance) => every row in 0..sheet.values.size {
+      tolerances.gives(allowance, sheet, row, places)
+    }
+    :each(own) => own.size == rows.size
+      and every entry, row in rows { tolerances.gives(own[entry], sheet, row, places) }
+  }
+
+  if tolerances.plain_amount() is some(amount) {
+    units = amount.units(places, :floor) else never
+    prove every row in 0..sheet.values.size {
+      tolerances.gives(u32(units), sheet, row, places)
+    } by {
+      number.margin_of_an_amount(sheet.values[row], amount, places)
+    }
+
+    return (:same(u32(units)), :units(units))
+  }
+
+  (:each(rows.map(row => tolerances.allowance(areas, sheet, row, places))), :typed(tolerances))
 }
 
 // No answer is exactly a value that lies between two units.

@@ -24,16 +24,17 @@ claim before io.save(_, bytes) {
 claim before io.save(_, bytes) {
   any cli.read<Options>(_, _, _, _, _) returned options {
     options.command is :pack(named, asked)
-      and last Tolerances.read(overall, zones) returned tolerances
-      and overall == asked.tolerance
-      and zones == asked.zones
-      and last read_sheet(input) returned sheet
-      and input == named.path()
-      and last check.passes(checked, text) returned true
-      and bytes == text.bytes
-      and checked.stands_for(sheet, tolerances)
-      and Header.read(text) is some(header)
-      and check.keeps_promise(header.table, sheet, tolerances)
+      and any Tolerances.read(overall, zones) returned tolerances {
+        overall == asked.tolerance
+          and zones == asked.zones
+          and last read_sheet(input) returned sheet
+          and input == named.path()
+          and last check.passes(checked, text) returned true
+          and bytes == text.bytes
+          and checked.stands_for(sheet, tolerances)
+          and Header.read(text) is some(header)
+          and check.keeps_promise(header.table, sheet, tolerances)
+      }
   }
 }
 

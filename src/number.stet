@@ -272,6 +272,16 @@ pub fn Number.units(self, places: Places, rounding: Round) -> Units? {
 
 // Does the same, but takes a number with more than nine digits to be just beyond them.
 pub fn Number.units_or_beyond(self, places: Places, rounding: Round) -> Int {
+  spec exact = match rounding {
+    :floor => @floor(places)
+    :ceiling => @ceiling(places)
+    else => @rounded(places)
+  }
+
+  claim if rounding is :floor | :ceiling | :half_even {
+    result == exact.clamp(-max_units - 1, max_units + 1)
+  }
+
   @units(places, rounding) else @sign() * (max_units + 1)
 }
 
@@ -303,11 +313,17 @@ pub fn Number.percent_plus(self, percent: Number, amount: Number, places: Places
   // The digits that only the finer of the two has can't carry into the units.
   shift = min(max(part_shift, amount_shift), 0)
   sum = shifted(part, part_shift - shift) + shifted(amount.digits, amount_shift - shift)
+  proof margin_in_two_steps(self, percent, amount, places)
   u32(min(shifted(sum, shift), max_allowance))
 }
 
 // Returns digits × 10^shift, rounded down. If it adds zeros, it stops at `max_allowance`.
 inline fn shifted(digits: Product, shift: Int) -> Product {
+  claim result
+    == if shift > 0 { min(scaled(digits, shift), max_allowance) } else { scaled(digits, shift) }
+
+  proof if shift > 10 { pow10_grows(10, shift) }
+  proof if shift < -37 { pow10_grows(37, -shift) }
   if shift == 0 { return digits }
   if shift > 0 {
     return min(min(digits, max_allowance) * wide_powers_of_ten[min(shift, 10)], max_allowance)
@@ -354,7 +370,11 @@ pub fn Number.sort_key(self) -> (Int, Int, Int) {
 pub fn Number.text(self) -> Text { units_text(@digits, -@exponent) }
 
 // Returns how far an answer is from a value, in halves.
-pub fn distance(answer: i32, value: Halves) -> Int { (2 * Int(answer) - value).abs() }
+pub fn distance(answer: i32, value: Halves) -> Int {
+  claim result < 2 * max_allowance
+
+  (2 * Int(answer) - value).abs()
+}
 
 // Comparing in halves loses nothing. For a value of digits / divisor units, it gives the verdict
 // that exact fractions would.
@@ -381,6 +401,32 @@ pub proof fn passing_in_halves_is_enough(value: Number, margin: Ratio, answer: I
   error = (answer * divisor - value.numerator(places)).abs()
   prove error <= whole * divisor
   prove whole * margin.denominator <= margin.numerator
+}
+
+// With no percentage, the margin is just the amount.
+pub proof fn margin_of_an_amount(value: Number, amount: Number, places: Int) {
+  claim value.margin(zero, amount, places).floor() == amount.floor(places)
+
+  (margin, low) = (value.margin(zero, amount, places), amount.floor(places))
+  factor = value.denominator(places) * zero.denominator(-2)
+  prove margin.numerator == amount.numerator(places) * factor
+  prove margin.denominator == amount.denominator(places) * factor
+  prove low * margin.denominator <= margin.numerator < (low + 1) * margin.denominator
+}
+
+// Whether the number is no higher than another, as exact fractions in a unit with these places.
+pub spec fn Number.is_at_most(self, other: Number, places: Int) -> Bool {
+  @numerator(places) * other.denominator(places) <= other.numerator(places) * @denominator(places)
+}
+
+pub proof fn rounding_keeps_order(low: Number, high: Number, places: Int) {
+  require low.is_at_most(high, places)
+  claim low.floor(places) <= high.floor(places) and low.ceiling(places) <= high.ceiling(places)
+  claim low.rounded(places) <= high.rounded(places)
+
+  order_carries_over(low, high, places, 2 * low.floor(places))
+  order_carries_over(low, high, places, 2 * low.floor(places) + 1)
+  order_carries_over(low, high, places, 2 * high.ceiling(places))
 }
 
 pub spec fn divides(factor: Int, n: Int) -> Bool {

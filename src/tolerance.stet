@@ -3,7 +3,7 @@ import ./number { Number, Places, Ratio }
 
 // `text` is what the user typed. A part that it leaves out is 0.
 pub data Tolerance { text: Text, percent: Number, amount: Number }
-  where percent.sign() >= 0, amount.sign() >= 0
+  where percent.sign() >= 0, amount.sign() >= 0, text.has('%') or percent == number.zero
 
 pub spec fn Tolerance.margin(self, value: Number, places: Int) -> Ratio {
   value.margin(@percent, @amount, places)
@@ -11,6 +11,21 @@ pub spec fn Tolerance.margin(self, value: Number, places: Int) -> Ratio {
 
 // Reads 0.05, 1% or 1%+0.05.
 pub fn Tolerance.read(text: Str) -> Tolerance? {
+  // Each part is the number that's written in its place.
+  claim if result is some(read) {
+    read.text == text
+      and if text.bytes.find('%') is some(at) {
+        Number.read(text.bytes[..at]) == read.percent
+          and if at + 1 == text.size {
+            read.amount == number.zero
+          } else {
+            text[at + 1] == '+' and Number.read(text.bytes[at + 2..]) == read.amount
+          }
+      } else {
+        read.percent == number.zero and Number.read(text) == read.amount
+      }
+  }
+
   (first, after) = text.cut('%')
   rest = after else return Tolerance { text, percent: number.zero, amount: try read_amount(text) }
   percent = try read_amount(first)

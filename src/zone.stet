@@ -68,6 +68,17 @@ pub spec fn Zone.covers(self, sheet: Sheet, row: Int) -> Bool {
 // Whether the range has one of an axis's coordinates. If those have more than nine digits, its ends
 // are rounded as they are.
 spec fn Range.has(self, coordinates: [Number], coordinate: Number) -> Bool {
+  // Rounding never takes a coordinate out of a range that it's in as written.
+  spec unit = most_places(coordinates) else 0
+  claim if coordinates.has(coordinate)
+      and @low.is_at_most(coordinate, unit)
+      and coordinate.is_at_most(@high, unit) {
+    result
+  } by {
+    number.rounding_keeps_order(@low, coordinate, unit)
+    number.rounding_keeps_order(coordinate, @high, unit)
+  }
+
   places = most_places(coordinates) else 0
   if coordinates.any(each_one => each_one.floor(places) != each_one.ceiling(places)) {
     @low.rounded(places) <= coordinate.rounded(places) <= @high.rounded(places)
@@ -130,11 +141,17 @@ pub fn Area.covers(self, sheet: Sheet, row: Size) -> Bool {
   proved require @lies_on(sheet), row < sheet.values.size
   claim result == @zone.covers(sheet, row)
 
+  prove every side in @sides {
+    sheet.indexes[row * sheet.coordinates.size + side.axis]
+      == sheet.indexes[slot(row, side.axis, sheet.coordinates.size)]
+  }
+
   @sides.all(side => side.marks[sheet.indexes[row * sheet.coordinates.size + side.axis]])
 }
 
 pub fn Area.entry_count(self, sheet: Sheet) -> Size {
   proved require @lies_on(sheet)
+  claim result == range_list(0, sheet.values.size).count(row => @zone.covers(sheet, row))
 
   var count = 0
   for row in 0..sheet.values.size {

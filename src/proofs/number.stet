@@ -94,3 +94,101 @@ proof fn cut_quotients_agree(digits: Int, exact: Int, dropped: Int, tenth: Int) 
     prove low * (divisor * scale) < exact < (low + 1) * (divisor * scale)
   }
 }
+
+// This is digits × 10^shift, rounded down.
+spec fn scaled(digits: Int, shift: Int) -> Int {
+  opaque
+
+  require digits >= 0
+  claim result >= 0
+
+  if shift >= 0 { digits * pow10(shift) } else { digits / pow10(-shift) }
+}
+
+// A margin can be added up in the unit of its coarser part, and then rounded down to whole units.
+proof fn margin_in_two_steps(value: Number, percent: Number, amount: Number, places: Int) {
+  require percent.digits >= 0, amount.digits >= 0
+
+  spec part = value.digits.abs() * percent.digits
+  spec part_shift = value.exponent + percent.exponent - 2 + places
+  spec amount_shift = amount.exponent + places
+  spec shift = min(max(part_shift, amount_shift), 0)
+  claim value.margin(percent, amount, places).floor()
+    == scaled(scaled(part, part_shift - shift) + scaled(amount.digits, amount_shift - shift), shift)
+
+  fine = max(-value.exponent - places, 0) + max(2 - percent.exponent, 0) + max(-amount_shift, 0)
+  margin_in_fine_units(value, percent, amount, places, fine)
+  sum_is_cut(part, part_shift - shift, amount.digits, amount_shift - shift, fine + shift)
+  cut_twice(value.margin(percent, amount, places).numerator, fine + shift, -shift)
+}
+
+proof fn margin_in_fine_units(
+  value: Number,
+  percent: Number,
+  amount: Number,
+  places: Int,
+  fine: Int,
+) {
+  spec (v, p, a) = (value.exponent + places, percent.exponent - 2, amount.exponent + places)
+
+  require fine == max(-v, 0) + max(-p, 0) + max(-a, 0)
+
+  claim value.margin(percent, amount, places).denominator == pow10(fine)
+  claim value.margin(percent, amount, places).numerator
+    == value.digits.abs() * percent.digits * pow10(v + p + fine) + amount.digits * pow10(a + fine)
+
+  three_powers(-v, -p, -a, fine)
+  three_powers(v, p, -a, v + p + fine)
+  three_powers(-v, -p, a, a + fine)
+  prove value.numerator(places).abs() == value.digits.abs() * pow10(v)
+}
+
+proof fn three_powers(a: Int, b: Int, c: Int, sum: Int) {
+  require sum == max(a, 0) + max(b, 0) + max(c, 0)
+  claim pow10(a) * pow10(b) * pow10(c) == pow10(sum)
+
+  pow10_of_sum(max(a, 0), max(b, 0))
+  pow10_of_sum(max(a, 0) + max(b, 0), max(c, 0))
+}
+
+// If one of two parts is a whole number, the other can be rounded down before they're added.
+proof fn sum_is_cut(a: Int, a_shift: Int, b: Int, b_shift: Int, fine: Int) {
+  require a >= 0,
+    b >= 0,
+    fine >= 0,
+    a_shift + fine >= 0,
+    b_shift + fine >= 0,
+    max(a_shift, b_shift) >= 0
+  claim (a * pow10(a_shift + fine) + b * pow10(b_shift + fine)) / pow10(fine)
+    == scaled(a, a_shift) + scaled(b, b_shift)
+
+  part_is_cut(a, a_shift, fine)
+  part_is_cut(b, b_shift, fine)
+}
+
+proof fn part_is_cut(digits: Int, shift: Int, fine: Int) {
+  require digits >= 0, fine >= 0, shift + fine >= 0
+
+  spec rest = digits * pow10(shift + fine) - scaled(digits, shift) * pow10(fine)
+  claim 0 <= rest < pow10(fine) and (shift < 0 or rest == 0)
+
+  if shift >= 0 { pow10_of_sum(shift, fine) } else { pow10_of_sum(shift + fine, -shift) }
+}
+
+proof fn cut_twice(digits: Int, first: Int, second: Int) {
+  require digits >= 0, first >= 0, second >= 0
+  claim digits.floor_div(pow10(first + second)) == scaled(digits / pow10(first), -second)
+
+  pow10_of_sum(first, second)
+}
+
+// Whatever count of half units the lower number reaches or passes, the higher one does too.
+proof fn order_carries_over(low: Number, high: Number, places: Int, halves: Int) {
+  require low.is_at_most(high, places)
+
+  spec low_past = 2 * low.numerator(places) - halves * low.denominator(places)
+  spec high_past = 2 * high.numerator(places) - halves * high.denominator(places)
+  claim (low_past < 0 or high_past >= 0) and (low_past <= 0 or high_past > 0)
+
+  prove low_past * high.denominator(places) <= high_past * low.denominator(places)
+}
