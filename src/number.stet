@@ -408,9 +408,6 @@ pub proof fn margin_of_an_amount(value: Number, amount: Number, places: Int) {
   claim value.margin(zero, amount, places).floor() == amount.floor(places)
 
   (margin, low) = (value.margin(zero, amount, places), amount.floor(places))
-  factor = value.denominator(places) * zero.denominator(-2)
-  prove margin.numerator == amount.numerator(places) * factor
-  prove margin.denominator == amount.denominator(places) * factor
   prove low * margin.denominator <= margin.numerator < (low + 1) * margin.denominator
 }
 

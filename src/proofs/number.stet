@@ -171,8 +171,6 @@ proof fn part_is_cut(digits: Int, shift: Int, fine: Int) {
 
   spec rest = digits * pow10(shift + fine) - scaled(digits, shift) * pow10(fine)
   claim 0 <= rest < pow10(fine) and (shift < 0 or rest == 0)
-
-  if shift >= 0 { pow10_of_sum(shift, fine) } else { pow10_of_sum(shift + fine, -shift) }
 }
 
 proof fn cut_twice(digits: Int, first: Int, second: Int) {
@@ -190,5 +188,6 @@ proof fn order_carries_over(low: Number, high: Number, places: Int, halves: Int)
   spec high_past = 2 * high.numerator(places) - halves * high.denominator(places)
   claim (low_past < 0 or high_past >= 0) and (low_past <= 0 or high_past > 0)
 
+  // Over a common denominator, the same halves are taken from both sides.
   prove low_past * high.denominator(places) <= high_past * low.denominator(places)
 }
