@@ -34,6 +34,13 @@ pub fn Tolerances.plain_amount(self) -> Number? {
   if @zones.is_empty() { @overall.plain_amount() } else { none }
 }
 
+pub spec fn Tolerances.are_stated_as(self, stated: Stated, places: Places) -> Bool {
+  match stated {
+    :units(units) => @plain_amount() is some(amount) and units == amount.floor(places)
+    :typed(typed) => @plain_amount() is none and typed == self
+  }
+}
+
 // Whether the allowance is the smallest that -t and the row's zones give.
 pub spec fn Tolerances.gives(self, allowance: u32, sheet: Sheet, row: Int, places: Places) -> Bool {
   opaque

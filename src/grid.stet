@@ -76,6 +76,7 @@ pub spec fn has_columns_of(sheet: Sheet, axes: [Axis], value: Column) -> Bool {
 pub spec fn Grid.stands_for(self, sheet: Sheet, tolerances: Tolerances) -> Bool {
   places = @value.places
   has_columns_of(sheet, @axes, @value)
+    and tolerances.are_stated_as(@tolerance, places)
     and every row, value in sheet.values {
       entry = entry_of(sheet, row, @axes)
       is_grid_point(@axes, point_in(sheet, row, @axes))
@@ -174,7 +175,7 @@ fn allowances_for(
 ) -> (Allowances, Stated) {
   proved require tolerances.has_areas(areas, sheet), every row in rows { row < sheet.values.size }
   proved require if tolerances.plain_amount() is some(amount) { amount.fits(places) }
-  claim result.1.zones() == tolerances.zones
+  claim tolerances.are_stated_as(result.1, places)
   claim match result.0 {
     :same(allowance) => every row in 0..sheet.values.size {
       tolerances.gives(allowance, sheet, row, places)
