@@ -271,17 +271,11 @@ fn Draft.walk(
   ruler = @rulers[axis]
   first = outer * grid.axes[axis].breakpoints.size + ruler.kept[0]
   if axis + 1 == @rulers.size {
-    base = Int(@scale.base)
-    lines = grid.lines[first..][..ruler.spots.size]
-    values = grid.values[first..][..ruler.spots.size]
-    for i, spot in ruler.spots {
-      height = mix(heights[spot.low], heights[spot.high], spot.fraction)
-      answer = i32(base + height)
-      (line, value, allowance) = (lines[i], values[i], grid.allowance(first + i))
-      if not test(Reading { entry: first + i, line, value, allowance, answer }) { return false }
+    // Matching once for the whole row keeps that out of the hottest loop.
+    return match grid.allowances {
+      :same(allowance) => @walk_row(grid, ruler, first, heights, _ => allowance, test)
+      :each(own) => @walk_row(grid, ruler, first, heights, entry => own[entry], test)
     }
-
-    return true
   }
 
   size = heights.size / ruler.kept.size
@@ -294,6 +288,28 @@ fn Draft.walk(
     if not @walk(grid, axis + 1, first + i, scratch[..size], edit scratch[size..], test) {
       return false
     }
+  }
+
+  true
+}
+
+inline fn Draft.walk_row(
+  self,
+  grid: Grid,
+  ruler: Ruler,
+  first: Size,
+  heights: [u32],
+  allowance_at: fn(Size) -> u32,
+  test: fn(Reading) -> Bool,
+) -> Bool {
+  base = Int(@scale.base)
+  lines = grid.lines[first..][..ruler.spots.size]
+  values = grid.values[first..][..ruler.spots.size]
+  for i, spot in ruler.spots {
+    height = mix(heights[spot.low], heights[spot.high], spot.fraction)
+    answer = i32(base + height)
+    (line, value, allowance) = (lines[i], values[i], allowance_at(first + i))
+    if not test(Reading { entry: first + i, line, value, allowance, answer }) { return false }
   }
 
   true
