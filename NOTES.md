@@ -17,7 +17,7 @@
 ## Other rules
 - A line has one value. A table with several outputs, such as flow and power, has to be split into one file for each.
 - A table doesn't state its length. So one that was cut off after a whole layer, or within that layer's last value, is packed as a smaller table.
-- An entry's allowance is the smallest that `-t` and its zones give. It's rounded down to the answer's unit, and an answer that is off by exactly that much is within it. Values are never rounded before they are compared.
+- An entry's allowance is rounded down to the answer's unit, and an answer that is off by exactly that much is within it. Values are never rounded before they are compared.
 - A percentage is taken of a value's first 18 digits, and is itself read to 18, as an amount is.
 - `0%` and `0%+0.5` count as percentages, so they get the unit, the report and the header that go with one.
 - On a rounded axis, a zone's ends are rounded at the ninth digit of the largest coordinate, and not to the reader's unit, which may be coarser. On any other axis they're exact. A range is backward if it's so as typed.
