@@ -1,7 +1,7 @@
 # Notes
 
 ## Open questions
-- **Should `ask` still suggest `--places` on a rounded axis,** for a question with more than nine digits? It does, since it rounds such a question as `pack` would, and so answers it once the unit is fine enough.
+None.
 
 ## Rules that must always hold
 1. At every point of my original table, the packed table's reader answers within `-t`, and within the tolerance of every zone that covers it. A zone never loosens anything.
@@ -9,13 +9,17 @@
 3. A question outside my table is refused as outside, and never gets a value, unless it's just the rounded end. One inside it is always answered, if it's in the reader's units or is one of my grid points.
 4. No breakpoint stays without a reason: each entry that the report names really would be past its own allowance without it.
 5. The reader on my controller uses only integers, and gives the answers that the command checked.
-6. A table with a gap, a repeat or a bad number is refused, and a run that fails never damages a file of mine. No run saves over a table.
+6. A table with a gap, a repeat or a bad number in a column that's packed is refused, and a run that fails never damages a file of mine. No run saves over a table, even one that needs `--ignore`.
 7. Between breakpoints, an answer is the straight line through the cells around it, but for rounding, and is never above or below them all.
 8. Headers with different C names can be included together, and each reader answers from its own table.
 9. Headers that I've already packed give the values that they did.
+10. With `--ignore`, the header and the report are byte for byte those that I'd get by deleting the ignored columns from each line myself.
 
 ## Other rules
-- A line has one value. A table with several outputs, such as flow and power, has to be split into one file for each.
+- A header has one value. A table with several outputs, such as flow and power, is packed once for each, with the others ignored.
+- An ignored column's name follows the same rules as the others, and a bad or missing line of names is reported before a bad `--ignore`.
+- A line is a comment by how it starts in the file. So one whose ignored first cell is `#17` is skipped, and a `#` in the first cell that's packed, after an ignored one, is a bad number.
+- Quotes don't hide a separator in an entry's line, so an ignored `"worn, noisy"` is two cells.
 - A table doesn't state its length. So one that was cut off after a whole layer, or within that layer's last value, is packed as a smaller table.
 - An entry's allowance is rounded down to the answer's unit, and an answer that is off by exactly that much is within it. Values are never rounded before they are compared.
 - A percentage is taken of a value's first 18 digits, and is itself read to 18, as an amount is.
@@ -34,11 +38,11 @@
 - With a percentage or a zone, the answer's default unit is the largest power of ten, up to 1, that makes each allowance above 0 at least 100 units, and holds exactly each entry whose allowance is 0. Only the values' nine digits limit it, or `--places`, so an allowance may have more.
 - `--places` is refused if it would move a coordinate, or need more than nine digits.
 - `ask` rounds a coordinate only as `pack` did: to nine digits, on an axis that was rounded, and between the original ends that the header's comment gives. Any other that's inside the table but finer than the reader's unit is a bad input, unless another coordinate is out of range, which is said first. A missing or unreadable coordinate comes before both.
-- If no `--places` could hold a question's coordinate, `ask` exits with 2, says that the reader's nine digits can't hold it, and doesn't suggest `--places`, even for another axis.
+- If no `--places` could hold a question's coordinate, `ask` exits with 2, says that the reader's nine digits can't hold it, and doesn't suggest `--places`, even for another axis. On a rounded axis it does suggest `--places`, however many digits the question has, since that gets it answered.
 - An original end is recorded to 18 digits, so a question that differs from it only after the 17th may be taken for it.
 - A header that doesn't record a rounded axis's original ends is asked as if the rounded ones were the table's.
 - `ask` refuses a header whose reader or layout was edited, apart from its line endings. There is no checksum, so it answers from edited cells, as the C would.
 - In the report, `...` after a number stands for digits beyond the answer's unit. If that unit is 10 or more, a value or an error between two units is written as both, lower first: `-1300 to -1200`.
 - The report's worst entry is the one whose error is the largest multiple of its allowance, and those allowed 0 come first. An error between two units counts as halfway. Ties go to the larger error, and then by grid order.
-- `--out` replaces an existing file, but is refused if that's the named input, starts as a table does, or can't be read.
+- `--out` replaces an existing file, but is refused if that's the named input, starts as a table does, or can't be read. A file starts as a table does if some choice of `--ignore` would read its first entry: after the names comes a line with a cell for each, and at least two are numbers. This run's own `--ignore` makes no difference.
 - Numbers may have an exponent with E or Fortran's D. One beyond about 1e999 or 1e-999 counts as unreadable. A table may have up to 2^30 entries and as many columns, which is what the reader's 32-bit counts allow.
