@@ -112,7 +112,8 @@ fn pack(input: Path?, options: Pack) {
 }
 
 // Whether the file starts as a table does, with names and an entry. Standard input may have come
-// from any file, so only a file's contents can show that it's safe to replace.
+// from any file, so only a file's contents can show that it's safe to replace. A table with labels
+// or remarks counts too, whichever columns this run reads.
 fn holds_table(path: Path) -> Bool {
   // An existing file is always opened, and one that can't be read is never taken to be safe.
   claim if succeeds {
@@ -127,7 +128,7 @@ fn holds_table(path: Path) -> Bool {
   var reader = io.reader(path), sheet = Sheet()
   while sheet.values.is_empty() {
     line = reader.read_line() else return false
-    sheet.add_line(line) catch _ { return false }
+    sheet.add_line(line) catch _ { return sheet.could_take_part_of(line) }
   }
 
   true

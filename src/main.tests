@@ -159,6 +159,29 @@ test "no table is saved over, however it's written and whatever is packed" (
   })
 }
 
+test "a table with labels or remarks isn't saved over" with scenarios {
+  with_tool(() => {
+    stored = each(
+      "run,speed,flow,remark\nR-1,100,10,\n",
+      "speed,head,flow\r\n \"100\" ,*****, 10\r\n",
+      "# second rig\nlabel heat flow power\n\n# cold\na,b 0 NaN 5\n",
+    )
+
+    write_file("mine", stored)
+    expect run_command("pack pump.csv -t 1 -o mine")
+      == refusal(2, "--out holds a table, which would be lost")
+    expect read_file("mine") == stored
+  })
+}
+
+test "a file that's no table, whichever columns are left out, is replaced" with scenarios {
+  with_tool(() => {
+    write_file("a.h", each("", "x,v\n", "1 2\n3 4\n", "run,x,v\nR-1,1,NaN\n", "x v\n1 2 3\n"))
+    expect run_command("pack pump.csv -t 1 -o a.h").exit_code == 0
+    expect (read_file("a.h") else "").contains("int a_lookup(")
+  })
+}
+
 test "a point with a float's stray digits can be asked about as it's written" with scenarios {
   with_tool(() => {
     input = "x v\n0.1 1\n0.30000000000000004 5\n0.7000000000000001 2\n"
