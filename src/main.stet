@@ -27,7 +27,7 @@ claim before io.save(_, bytes) {
       and any Tolerances.read(overall, zones) returned tolerances {
         overall == asked.tolerance
           and zones == asked.zones
-          and last read_sheet(input) returned sheet
+          and last read_sheet(input, _) returned sheet
           and input == named.path()
           and last check.passes(checked, text) returned true
           and bytes == text.bytes
@@ -64,6 +64,7 @@ type Command =
 
 data Pack {
   tolerance: Text,  // how far an answer may be from an entry: 0.05, 1% or 1%+0.05
+  ignored: List<Text>,  // leave out a column, which needn't hold numbers
   zones: List<Text>,  // also hold a part of the table to a tolerance, as in speed=1400:1600,0.2%
   out: cli.File,  // the C header to write
   places: List<Text>,  // have the reader count a column with N decimal places
@@ -74,6 +75,7 @@ Options is cli.Cli { command as "COMMAND" }
 
 Pack is cli.Cli {
   tolerance as "-t --tolerance TOLERANCE",
+  ignored as "--ignore NAME",
   zones as "--zone ZONE",
   out as "-o --out FILE",
   places as "--places NAME=N"
@@ -94,7 +96,7 @@ fn pack(input: Path?, options: Pack) {
     fail Problem { message: "--out holds a table, which would be lost" }
   }
 
-  grid = Grid.of_sheet(read_sheet(input), tolerances, places)
+  grid = Grid.of_sheet(read_sheet(input, options.ignored), tolerances, places)
   draft = thinning.thin(grid)
   table = draft.table(grid)
   text = Header {
@@ -152,11 +154,11 @@ fn read_places(choices: [Text]) -> Map<Text, Places> {
   places
 }
 
-fn read_sheet(input: Path?) -> Sheet {
+fn read_sheet(input: Path?, ignored: [Text]) -> Sheet {
   // A bad line is never skipped.
   claim if succeeds { Sheet.add_line never failed }
 
-  var sheet = Sheet()
+  var sheet = Sheet(ignored)
   io.reader_or_stdin(input).each_line(line => sheet.add_line(line))
   sheet
 }

@@ -455,3 +455,122 @@ test "a zone with no entry writes no file" with scenarios {
     expect read_file("g.h") is none
   })
 }
+
+const labeled = """
+  run,speed,pressure,flow,head,remark
+  R-1,1000,1,10,4.5,
+  R-1,1000,2,10,4.1,new seal
+  R-2,2000,1,30,NaN,ok
+  R-2,2000,2,30,17.2,
+  ,3000,1,30,*****,noisy
+  R-3,3000,2,30,39.9,ok
+
+  """
+
+test "labels, remarks and other outputs are left out" with scenarios {
+  with_tool(() => {
+    report = """
+      Packed 6 entries into 13 bytes: 3 x 2 cells of 1 bit.
+      A cell's flow is 10.000 plus its code times 20.000.
+      The reader was asked about every entry, and answered within 0.500.
+
+      speed keeps 3 of 3 breakpoints
+        1000 is an end of the range
+        2000 is kept by 2 entries:
+          line 4, speed=2000 pressure=1: 30.000 would read 20.000, off by 10.000
+          line 5, speed=2000 pressure=2: 30.000 would read 20.000, off by 10.000
+        3000 is an end of the range
+
+      pressure keeps 2 of 2 breakpoints
+        1 is an end of the range
+        2 is an end of the range
+
+      """
+
+    write_file("all.csv", labeled)
+    expect run_command("pack all.csv --ignore run --ignore head --ignore remark -t 0.5 -o flow.h")
+      == CommandResult { stdout: report }
+    expect run_command("ask flow.h speed=1500 pressure=1") == CommandResult { stdout: "20.000\n" }
+    expect run_command("ask flow.h speed=1500 pressure=1 head=4.5")
+      == refusal(2, "expected speed=NUMBER pressure=NUMBER")
+  })
+}
+
+test "columns are left out of standard input, and the line numbers are the file's" with scenarios {
+  with_tool(() => {
+    input = """
+      # second rig
+      label  heat  flow  power
+
+      a  0   NaN    5
+      b  10  2.5    5
+      # cooled here
+      c  20  *****  9
+      d  30  2.7    9
+
+      """
+
+    report = """
+      Packed 4 entries into 6 bytes: 4 cells of 1 bit.
+      A cell's power is 5 plus its code times 4.
+      The reader was asked about every entry, and answered within 0.
+
+      heat keeps 4 of 4 breakpoints
+        0 is an end of the range
+        10 is kept by 1 entry:
+          line 5, heat=10: 5 would read 7, off by 2
+        20 is kept by 1 entry:
+          line 7, heat=20: 9 would read 7, off by 2
+        30 is an end of the range
+
+      """
+
+    expect run_command(
+      "pack - --ignore flow --ignore label --ignore flow -t 0 -o power.h",
+      input: input,
+    ) == CommandResult { stdout: report }
+  })
+}
+
+test "a zone holds beside ignored columns, one of which starts with the value's name"
+    with scenarios {
+  with_tool(() => {
+    report = """
+      Packed 3 entries into 8 bytes: 3 cells of 1 bit.
+      A cell's flow is 10.000 plus its code times 10.000.
+      The reader was asked about every entry, and answered within 10%.
+      In the zone speed=150:250, it answered 1 entry within 1%.
+
+      speed keeps 3 of 3 breakpoints
+        100 is an end of the range
+        200 is kept by 1 entry:
+          line 3, speed=200: 20.000 would read 10.000, off by 10.000, allowed 0.200
+        300 is an end of the range
+
+      """
+
+    write_file("all.csv", "speed,flow,flow rate,power\n100,10,1,7\n200,20,n/a,8\n300,10,3,9\n")
+    expect run_command(
+      "pack all.csv --ignore power --ignore 'flow rate' -t 10% --zone speed=150:250,1% -o flow.h"
+    ) == CommandResult { stdout: report }
+  })
+}
+
+test "a mistake with --ignore writes no file" with scenarios {
+  with_tool(() => {
+    write_file("all.csv", "speed,flow,power\n100,10,7\n200,20,8\n")
+    for (options, message) in [
+      ("--ignore Power", "--ignore: no column is called Power"),
+      ("--ignore flow --ignore power", "--ignore: at least one axis and the value have to remain"),
+      ("--ignore flow --zone flow=10:20,0.1", "--zone flow=10:20,0.1: no axis is called flow"),
+      ("--ignore flow --places flow=1", "--places: no column is called flow"),
+    ] {
+      expect run_command("pack all.csv {options} -t 0.5 -o t.h") == refusal(2, message)
+    }
+
+    write_file("all.csv", "speed,flow,remark\n100,10,ok\n200,20\n300,30,ok\n")
+    expect run_command("pack all.csv --ignore remark -t 0.5 -o t.h")
+      == refusal(2, "line 3: expected 3 cells, but found 2")
+    expect read_file("t.h") is none
+  })
+}

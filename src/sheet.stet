@@ -1,5 +1,6 @@
 // The input as it's written: a line of column names, and then a line for each entry, with its
-// coordinates first and its value last.
+// coordinates first and its value last. Columns that the user ignores may stand anywhere among
+// those.
 import csv
 import ./axis
 import ./number { Number }
@@ -8,7 +9,8 @@ import ./number { Number }
 pub data Problem { message: Text }
 
 pub type Sheet {
-  pub readonly names: List<Text> = [],
+  pub readonly ignored: List<Text>,
+  pub readonly names: List<Text> = [],  // The columns that remain.
 
   // Each axis's coordinates, in the order that they first appear, and each entry's indexes in them.
   pub readonly coordinates: List<List<Number>> = [],
@@ -16,6 +18,8 @@ pub type Sheet {
   pub readonly values: List<Number> = [],
   pub readonly lines: List<Size> = [],
   index_of: List<Map<Number, u32>> = [],
+  all_names: List<Text> = [],
+  positions: List<Size> = [],  // Where each column that remains is in a line.
   has_commas: Bool = false,
   line: Size = 0,
   row: List<Number> = [],  // The numbers of the line that's being read.
@@ -51,7 +55,7 @@ pub spec fn Sheet.number(self, row: Int, column: Int) -> Number {
   @coordinates[column][@indexes[slot(row, column, @coordinates.size)]]
 }
 
-pub fn Sheet.new() -> Sheet { Sheet {} }
+pub fn Sheet.new(ignored: [Text] = []) -> Sheet { Sheet { ignored } }
 
 spec fn Sheet.is_entry(self, line: [u8]) -> Bool {
   not @names.is_empty() and line.trim().first() is some(first) and first != '#'
@@ -71,12 +75,14 @@ pub fn Sheet.add_line(edit self, line: [u8]) fails Problem {
   claim @values.size == before.values.size + Int(succeeds and before.is_entry(line))
   claim if succeeds { @line == before.line + 1 }
 
-  // The entry has the line's own numbers, one for each column.
+  // The entry has the line's own numbers, one for each column that remains.
   spec cells = before.cells_in(line.trim())
   claim if succeeds and before.is_entry(line) {
-    cells.size == @names.size
+    cells.size == @all_names.size
       and @lines[before.values.size] == @line
-      and every column, cell in cells { Number.read(cell) == @number(before.values.size, column) }
+      and every column, at in @positions {
+        Number.read(cells[at]) == @number(before.values.size, column)
+      }
   }
 
   // The entries before it stay as they were.
@@ -95,6 +101,7 @@ pub fn Sheet.add_line(edit self, line: [u8]) fails Problem {
   }
 
   @row.clear()
+  var found = 0
   if @has_commas {
     spec parts = text.parts(',')
     for cell in text.split(',') {
@@ -103,7 +110,8 @@ pub fn Sheet.add_line(edit self, line: [u8]) fails Problem {
         and @row.size <= @names.size
       invariant every i, number in @row { Number.read(cells[i]) == number }
 
-      @add_cell(cell.trim().trim_chars("\""))
+      @add_cell(found, cell.trim().trim_chars("\""))
+      found += 1
     }
   } else {
     for cell in text.words() {
@@ -112,13 +120,12 @@ pub fn Sheet.add_line(edit self, line: [u8]) fails Problem {
         and @row.size <= @names.size
       invariant every i, number in @row { Number.read(cells[i]) == number }
 
-      @add_cell(cell)
+      @add_cell(found, cell)
+      found += 1
     }
   }
 
-  if @row.size < @names.size {
-    fail @problem("expected {@names.size} numbers, but found {@row.size}")
-  }
+  if found < @all_names.size { fail @wrong_count("{found}") }
 
   @add_row()
 }
@@ -131,7 +138,7 @@ pub fn Sheet.could_take_part_of(self, line: [u8]) -> Bool {
     line.words().list()
   }
 
-  cells.size == @names.size and cells.count(cell => Number.read(cell) is not none) >= 2
+  cells.size == @all_names.size and cells.count(cell => Number.read(cell) is not none) >= 2
 }
 
 fn Sheet.add_names(edit self, line: [u8]) fails Problem {
@@ -167,15 +174,36 @@ fn Sheet.add_names(edit self, line: [u8]) fails Problem {
     if names[..i].has(name) { fail @problem("two columns are called {name}") }
   }
 
-  @coordinates = List.filled(names.size - 1, [])
-  @index_of = List.filled(names.size - 1, Map())
-  @names = names
+  positions = positions_without(@ignored, names)
+  @coordinates = List.filled(positions.size - 1, [])
+  @index_of = List.filled(positions.size - 1, Map())
+  @names = positions.map(at => names[at])
+  @all_names = names
+  @positions = positions
 }
 
-fn Sheet.add_cell(edit self, cell: [u8]) fails Problem {
-  if @row.size >= @names.size {
-    fail @problem("expected {@names.size} numbers, but found more")
+fn positions_without(ignored: [Text], names: [Text]) -> List<Size> fails Problem {
+  for name in ignored {
+    if not names.has(name) {
+      fail Problem { message: "--ignore: no column is called {name}" }
+    }
   }
+
+  var positions = List<Size>()
+  for at, name in names {
+    if not ignored.has(name) { positions.push(at) }
+  }
+
+  if positions.size < 2 {
+    fail Problem { message: "--ignore: at least one axis and the value have to remain" }
+  }
+
+  positions
+}
+
+fn Sheet.add_cell(edit self, at: Size, cell: [u8]) fails Problem {
+  if at >= @all_names.size { fail @wrong_count("more") }
+  if @positions.get(@row.size) != at { return }
 
   number = Number.read(cell) else fail @problem(
     "{@names[@row.size]} isn't a number: \"{cell.utf8_lossy().first_bytes(40)}\""
@@ -215,6 +243,11 @@ fn Sheet.add_row(edit self) {
 
   @values.push(@row[@coordinates.size])
   @lines.push(@line)
+}
+
+fn Sheet.wrong_count(self, found: Str) -> Problem {
+  noun = if @ignored.is_empty() { "numbers" } else { "cells" }
+  @problem("expected {@all_names.size} {noun}, but found {found}")
 }
 
 fn Sheet.problem(self, message: Str) -> Problem { Problem { message: "line {@line}: {message}" } }

@@ -1,11 +1,11 @@
-fn sheet_of(text: Str) -> Sheet {
-  var sheet = Sheet()
+fn sheet_of(text: Str, ignored: [Text] = []) -> Sheet {
+  var sheet = Sheet(ignored)
   for line in text.lines() { sheet.add_line(line) }
   sheet
 }
 
-fn problem_in(text: Str) -> Text {
-  _ = sheet_of(text) catch problem { return problem.message }
+fn problem_in(text: Str, ignored: [Text] = []) -> Text {
+  _ = sheet_of(text, ignored) catch problem { return problem.message }
   "none"
 }
 
@@ -59,4 +59,47 @@ test "a refused line leaves nothing behind" {
   sheet.add_line("8,2,9")
   expect sheet.coordinates == [numbers("1 8"), numbers("2")] and sheet.indexes == [0, 0, 1, 0]
   expect sheet.values == numbers("3 9") and sheet.lines == [2, 4]
+}
+
+test "an ignored column may be anywhere, and hold anything but the separator" {
+  sheet = sheet_of(
+    each(
+      "run,x,head,flow,remark\n,1,NaN,5,\nR 2,2,\"3,7,# new seal\n",
+      "x, \"run\", \"head\",remark,flow\n1,,,,5\n2,1,2,3,7\n",
+      "remark run head x flow\nworn,noisy R-17 ***** 1 5\n\" # 1e9999 2 7\n",
+    ),
+    ["remark", "run", "head", "run"],
+  )
+
+  expect sheet.names == ["x", "flow"] and sheet.lines == [2, 3]
+  expect sheet.coordinates == [numbers("1 2")] and sheet.values == numbers("5 7")
+}
+
+test "--ignore takes a whole name, exactly, and has to leave two columns" {
+  names = "x,\"a,b\",flow rate,flow"
+  expect sheet_of(names, ["a,b", "flow"]).names == ["x", "flow rate"]
+  name = each("Flow", "flo", "rate", " flow", "a", "x,flow", "")
+  expect problem_in(names, ["x", name]) == "--ignore: no column is called {name}"
+  expect problem_in("x y v", each(["x", "v"], ["x", "y", "v"]))
+    == "--ignore: at least one axis and the value have to remain"
+}
+
+test "an ignored column still needs a good name, and a cell on each line" {
+  expect problem_in("a,x,a,v", ["a"]) == "line 1: two columns are called a"
+  expect problem_in("7,x,v", ["7"]) == "line 1: expected the columns' names, but found 7"
+  expect problem_in(",x,v", [""]) == "line 1: column 1 needs a name that can be printed"
+  expect problem_in(each("x,v,a\n1,2", "a x v\n1 2", "a,x,v\n1,2"), ["a"])
+    == "line 2: expected 3 cells, but found 2"
+  expect problem_in(each("x,v,a\n1,2,,", "x v a\n1 2 new seal", "x,v,a\n1,2,\"b,c\""), ["a"])
+    == "line 2: expected 3 cells, but found more"
+}
+
+test "a bad number beside an ignored column is refused by its own name" {
+  expect problem_in("a,x,b,v\n1,2,3,NaN", ["a", "b"]) == "line 2: v isn't a number: \"NaN\""
+  expect problem_in("a,x,v\n1,,3", ["a"]) == "line 2: x isn't a number: \"\""
+}
+
+test "a line is a comment by how it starts in the file" {
+  expect sheet_of("run,x,v\n#17,1,2\n,3,4", ["run"]).lines == [3]
+  expect problem_in("run,x,v\nR-1,#1,2", ["run"]) == "line 2: x isn't a number: \"#1\""
 }
