@@ -1,7 +1,9 @@
 // These tests run the real main on a simulated machine.
 import file_details
+import random
 import server/scenarios {
-  CommandResult, check_all_or_nothing, check_concurrent, read_file, run_command, write_file,
+  CommandResult, check_all_or_nothing, check_concurrent, read_file, read_file_bytes, run_command,
+  write_file,
 }
 
 // The flow is straight but for a corner at a speed of 300.
@@ -572,5 +574,74 @@ test "a mistake with --ignore writes no file" with scenarios {
     expect run_command("pack all.csv --ignore remark -t 0.5 -o t.h")
       == refusal(2, "line 3: expected 3 cells, but found 2")
     expect read_file("t.h") is none
+  })
+}
+
+// Anything that an ignored column might hold, but a separator or a leading #.
+fn stray_cell(edit rng: random.Rng, has_commas: Bool) -> List<u8> {
+  pieces: List<List<u8>> = ["NaN", "*****", "R-17", "2.5", "1e9999", "\"", "a#", "größe"].map(
+    piece => copy piece.bytes
+  ) + [[0xff], [0], [if has_commas { ' ' } else { ',' }]]
+
+  var cell = List<u8>()
+  for _ in 0..rng.below(3) + Int(not has_commas) { cell.extend(pieces[rng.below(pieces.size)]) }
+  cell
+}
+
+// Returns `pump` with a comment, and with a column called extra0, extra1... put in at each place.
+fn pump_with_extras(places: [u8], has_commas: Bool, seed: u32) -> List<u8> {
+  var rng = random.new(seed), text = List<u8>()
+  for row, line in pump.lines() {
+    var cells = line.split(',').map(cell => copy cell.bytes)
+    for i, place in places {
+      extra = if row == 0 { concat(["extra{i}"]) } else { stray_cell(edit rng, has_commas) }
+      cells.insert(Int(place) % (cells.size + 1), extra)
+    }
+
+    text.extend(cells.join(if has_commas { "," } else { " " }))
+    text.extend(if row == 4 { "\n\n# warmer, now\n" } else { "\n" })
+  }
+
+  text
+}
+
+type ExtraPlaces = List<u8> where 1 <= it.size <= 5
+
+test "the header and the report are those of the table with the columns deleted" (
+  places: ExtraPlaces,
+  has_commas: Bool,
+  is_piped: Bool,
+  has_zone: Bool,
+  seed: u32,
+) with scenarios {
+  whole = pump_with_extras(places, has_commas, seed)
+  ignores = List.filled_by(places.size, i => "--ignore extra{i}").join(" ")
+  options = if has_zone { "-t 5% --zone pressure=2:2,0.1 --places speed=1" } else { "-t 0.3" }
+  with_tool(() => {
+    expected = run_command("pack - {options} -o a.h", input: pump_with_extras([], has_commas, seed))
+    header = read_file("a.h") else panic("it packs")
+    write_file("a.h", "old")
+    write_file("all", whole)
+    source = if is_piped { "-" } else { "all" }
+    expect run_command("pack {source} {ignores} {options} -o a.h", input: whole) == expected
+    expect read_file("a.h") == header
+  })
+}
+
+test "no table that --ignore can read is saved over, whatever is packed" (
+  places: ExtraPlaces,
+  has_commas: Bool,
+  seed: u32,
+) with scenarios {
+  whole = pump_with_extras(places, has_commas, seed)
+  ignores = List.filled_by(places.size, i => "--ignore extra{i}").join(" ")
+  with_tool(() => {
+    write_file("all", whole)
+    for source in ["- {ignores}", "pump.csv", "pump.csv --ignore pressure"] {
+      expect run_command("pack {source} -t 1 -o all", input: whole)
+        == refusal(2, "--out holds a table, which would be lost")
+    }
+
+    expect read_file_bytes("all") == whole
   })
 }

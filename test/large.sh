@@ -18,9 +18,16 @@ answer=$("$PROGRAM" ask bowl.h x=37 y=101 z=198)
 
 # Here each entry has an allowance of its own.
 "$PROGRAM" pack bowl.csv -t 1%+10 --zone x=30:40,y=100:999,0.1% --zone z=198:198,60 -o bowl.h > report
-rm bowl.csv
 grep -q '^In the zone x=30:40,y=100:999, it answered 220,000 entries within 0.1%.$' report
 "$PROGRAM" ask bowl.h x=37 y=101 z=198 | awk '{ error = $1 - 50774 } END { exit NR != 1 || error > 50.774 || error < -50.774 }'
+
+# A label and a second output make no difference once they're left out.
+mv bowl.h bowl.expected
+awk -F, '{ print (NR == 1 ? "run" : "R-" NR) "," $0 "," (NR == 1 ? "head" : NR % 7 ? $4 : "NaN") }' bowl.csv |
+  "$PROGRAM" pack - --ignore run --ignore head -t 1%+10 --zone x=30:40,y=100:999,0.1% --zone z=198:198,60 -o bowl.h > labeled
+rm bowl.csv
+cmp report labeled
+cmp bowl.expected bowl.h
 
 # Removing these one at a time would take half a million million steps.
 awk 'BEGIN { print "x v"; for (x = 0; x < 1000000; x++) print x, (x < 123456 ? x : 123456) }' > ramp.txt
