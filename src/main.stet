@@ -19,8 +19,8 @@ claim before io.save(_, bytes) {
   last check.passes(_, text) returned true and bytes == text.bytes
 }
 
-// The check was against the table and the tolerances that the command line names, and the text
-// keeps the promise for those.
+// The check was against the table, the columns and the tolerances that the command line names, and
+// the text keeps the promise for those.
 claim before io.save(_, bytes) {
   any cli.read<Options>(_, _, _, _, _) returned options {
     options.command is :pack(named, asked)
@@ -29,6 +29,7 @@ claim before io.save(_, bytes) {
           and zones == asked.zones
           and last read_sheet(input, _) returned sheet
           and input == named.path()
+          and sheet.ignored == asked.ignored
           and last check.passes(checked, text) returned true
           and bytes == text.bytes
           and checked.stands_for(sheet, tolerances)
@@ -157,6 +158,7 @@ fn read_places(choices: [Text]) -> Map<Text, Places> {
 fn read_sheet(input: Path?, ignored: [Text]) -> Sheet {
   // A bad line is never skipped.
   claim if succeeds { Sheet.add_line never failed }
+  claim if succeeds { result.ignored == ignored }
 
   var sheet = Sheet(ignored)
   io.reader_or_stdin(input).each_line(line => sheet.add_line(line))

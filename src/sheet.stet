@@ -37,6 +37,18 @@ pub type Sheet {
     every i, known in @coordinates { @indexes[slot(row, i, @coordinates.size)] < known.size }
   }
 
+  // Just the ignored columns are left out, and the others keep their order.
+  claim @names == @all_names.filter(name => not @ignored.has(name))
+  claim @names.is_empty() == @all_names.is_empty()
+  claim @positions.size == @names.size and are_positions(@positions, @all_names.size)
+  claim every column, at in @positions { @all_names.get(at) == @names.get(column) }
+
+spec fn are_positions(positions: [Size], width: Int) -> Bool {
+  every i, at in positions {
+    at < width and every j in 0..i { positions[j] < at }
+  }
+}
+
 // Where an entry's index on axis i is kept.
 pub spec fn slot(row: Int, i: Int, axes: Int) -> Int {
   opaque
@@ -69,6 +81,19 @@ spec fn Sheet.cells_in(self, text: [u8]) -> [[u8]] {
   }
 }
 
+// Whether `row` has the numbers that remain of a line's first `count` cells.
+spec fn Sheet.has_read(self, cells: [[u8]], count: Int) -> Bool {
+  0 <= count <= min(cells.size, @all_names.size)
+    and @row.size <= @positions.size
+    and every column, at in @positions {
+      if column < @row.size {
+        at < count and Number.read(cells[at]) == @row[column]
+      } else {
+        at >= count
+      }
+    }
+}
+
 pub fn Sheet.add_line(edit self, line: [u8]) fails Problem {
   // Each line after the names is one more entry, unless it's blank or a comment, or is refused.
   spec before = old self
@@ -85,8 +110,18 @@ pub fn Sheet.add_line(edit self, line: [u8]) fails Problem {
       }
   }
 
+  // What an ignored column holds is never a reason to refuse the line.
+  claim if before.is_entry(line)
+      and before.values.size < axis.max_points
+      and before.line < 1 << 56 {
+    succeeds
+      == (cells.size == before.all_names.size
+        and every at in before.positions { Number.read(cells[at]) is not none })
+  }
+
   // The entries before it stay as they were.
-  claim before.names.is_empty() or @names == before.names
+  claim @ignored == before.ignored
+  claim before.names.is_empty() or (@names == before.names and @all_names == before.all_names)
   claim before.lines.is_prefix_of(@lines)
   claim every row in 0..before.values.size {
     every column in 0..before.names.size { @number(row, column) == before.number(row, column) }
@@ -105,20 +140,16 @@ pub fn Sheet.add_line(edit self, line: [u8]) fails Problem {
   if @has_commas {
     spec parts = text.parts(',')
     for cell in text.split(',') {
-      invariant @row.size <= parts.size
-        and _rest.remaining() == parts[@row.size..]
-        and @row.size <= @names.size
-      invariant every i, number in @row { Number.read(cells[i]) == number }
+      invariant 0 <= found <= parts.size and _rest.remaining() == parts[found..]
+      invariant @has_read(cells, found)
 
       @add_cell(found, cell.trim().trim_chars("\""))
       found += 1
     }
   } else {
     for cell in text.words() {
-      invariant @row.size <= cells.size
-        and _rest.remaining() == cells[@row.size..]
-        and @row.size <= @names.size
-      invariant every i, number in @row { Number.read(cells[i]) == number }
+      invariant 0 <= found <= cells.size and _rest.remaining() == cells[found..]
+      invariant @has_read(cells, found)
 
       @add_cell(found, cell)
       found += 1
@@ -183,6 +214,14 @@ fn Sheet.add_names(edit self, line: [u8]) fails Problem {
 }
 
 fn positions_without(ignored: [Text], names: [Text]) -> List<Size> fails Problem {
+  spec remaining = names.filter(name => not ignored.has(name))
+  claim succeeds == (remaining.size >= 2 and every name in ignored { names.has(name) })
+  claim if succeeds {
+    are_positions(result, names.size)
+      and result.size == remaining.size
+      and every column, at in result { names[at] == remaining[column] }
+  }
+
   for name in ignored {
     if not names.has(name) {
       fail Problem { message: "--ignore: no column is called {name}" }
@@ -191,6 +230,11 @@ fn positions_without(ignored: [Text], names: [Text]) -> List<Size> fails Problem
 
   var positions = List<Size>()
   for at, name in names {
+    spec so_far = names[..at].filter(each_one => not ignored.has(each_one))
+
+    invariant are_positions(positions, at) and positions.size == so_far.size
+    invariant every column, position in positions { names[position] == so_far[column] }
+
     if not ignored.has(name) { positions.push(at) }
   }
 
