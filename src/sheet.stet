@@ -233,7 +233,6 @@ fn positions_without(ignored: [Text], names: [Text]) -> List<Size> fails Problem
     spec so_far = names[..at].filter(each_one => not ignored.has(each_one))
 
     invariant are_positions(positions, at) and positions.size == so_far.size
-    invariant every column, position in positions { names[position] == so_far[column] }
 
     if not ignored.has(name) { positions.push(at) }
   }

@@ -5,6 +5,7 @@ proof fn promise_follows(grid: Grid, table: Table, sheet: Sheet, tolerances: Tol
   require grid.stands_for(sheet, tolerances), is_faithful(grid, table)
   claim keeps_promise(table, sheet, tolerances)
 
+  // The promise has three parts: the columns, the rows' answers and the ends.
   prove has_columns_of(sheet, table.axes, table.value)
   prove every row in 0..sheet.values.size {
     answers_within(table, sheet, row, tolerances.overall) and every zone in tolerances.zones {

@@ -99,8 +99,10 @@ proof fn one_mix(
   rounding = mixed * whole - low * (whole - fraction) - high * fraction
   prove 0 <= left_out < width
 
-  // The error has two parts: the mix's rounding, and what the fraction left out.
+  // The error has two parts. One is the mix's rounding.
   prove (rounding * width).abs() <= whole / 2 * width
+
+  // The other is what the fraction left out.
   prove (left_out * (high - low)).abs() <= span * width
 }
 
