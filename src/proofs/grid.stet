@@ -9,6 +9,10 @@ proof fn rank_is_index(sheet: Sheet, row: Int, axes: [Axis], ranks: [List<Size>]
     and ranks[i].get(k) is some(rank)
     and rank == axes[i].index_at(coordinate)
     and axes[i].breakpoints[rank] == coordinate
+
+  // The row's index is that of a known coordinate, and each of those has a rank.
+  prove sheet.indexes[slot(row, i, sheet.coordinates.size)] < sheet.coordinates[i].size
+  prove are_ranks(ranks[i], sheet.coordinates[i], axes[i])
 }
 
 proof fn rows_are_on_the_grid(sheet: Sheet, row: Int, axes: [Axis], ranks: [List<Size>]) {
