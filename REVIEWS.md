@@ -29,3 +29,27 @@ Each of these follows README.md or NOTES.md, but could hurt. All exit with 0.
 6. **Units change with the data unless `--places` is given.** Packing again with `-t 0.05` in place of `-t 0.5` took the answer from thousandths to ten-thousandths, and a coordinate of 0.25 took its axis from tenths to hundredths. Firmware still compiles, and is off by ten times.
 7. **Rounding inside an axis can move a point far.** For `x,v` / `0,0` / `1.5e-5,15` / `3e-5,30` / `1000,31` and `-t 0.1`, x=2e-5 reads 15.000 where the table's line gives 20. Rounding can also hide a gap: x=1000000001 with only y=0 and x=1000000002 with only y=1 are packed as one full row. The report says only that x was rounded.
 8. **An edited header is answered from.** With its `STEP` changed from 10 to 70, `ask` gives 70 for an entry of 10, as the C would.
+
+## 2027-01-07, again, at 91c30c0
+
+### What was tried
+This review looked where the one above didn't.
+- Earlier versions. Five of them, from 348f2a7 to 706de23, packed 4,108 headers, and today's `ask` gave each answer that theirs did, in 8,216 questions. The last two gave today's header and report byte for byte, for all 2,227 that they packed.
+- 1,600 random tables against a separate model. Each of the 5,052 inner breakpoints was needed, and 4,800 questions anywhere in the range followed the straight line through the cells.
+- Seven tables at 110 tolerances each. Loosening the tolerance never cost more than 13% in bytes.
+- Time: 14 kinds of data, such as ripples, stairs and a late spike, in six shapes of a million entries (5 seconds at worst), and nine tables of ten million.
+- Headers as C++, for a 32-bit target, and with strict warnings at four levels of optimization. None gave a warning. They weren't run on a controller.
+- Repeated and odd options, control characters in a table, closed standard streams, `/dev/stdin` and `/dev/stdout` as files, and runs killed at several moments. A killed run left the old header or the whole new one.
+
+### Bugs
+No new one was found. Bug 1 above is still there.
+
+### For the owner to decide
+The eight above still stand. These could hurt too.
+
+9. **A second `-t` silently replaces the first.** `pack example/pump.csv -t 0.05 -t 1% -o pump.h` exits with 0 and holds only 1%, in 87 bytes where 0.05 takes 744. Only the report's third line and the header's comment show it. Repeated zones all hold, and a repeated `--places` for one column is refused. Should a second `-t` be refused too?
+10. **The greedy search can miss a table that's a thousand times smaller.** Take v = 0.137x for x from 0 to 10000, printed to one decimal, with `-t 0.05`, which is half of the last digit. It keeps 2,130 breakpoints in 7,990 bytes, though the two ends alone, in 6 bytes, are within 0.05 of every entry. `-t 0.06` takes 58 bytes, and `-t 0.07` takes 6. NOTES.md allows this, but nothing hints that a slightly looser tolerance would fit the controller.
+11. **A zone whose ends aren't grid points is loose near them.** For `speed,flow` / `1000,10` / `1400,15.5` / `1500,15` / `1600,15.5` / `2000,20`, with `-t 2 --zone speed=1410:1590,0.1`, speed=1410 reads 14.100 where the table's line gives 15.45. Only entries are promised, and the report does say that the zone has one. Should a zone also cover the grid point just beyond such an end?
+12. **A run that fails can still have replaced the header.** `pack example/pump.csv -t 5 -o pump.h > /dev/full` exits with 3 and says that the table was saved, and the old pump.h is gone. README.md says that a failed run leaves the old header whole, and makes an exception only for a closed pipe. A script that goes by the exit code would take the header to be unchanged.
+13. **The header's macros can take over the firmware's.** `-o adc.h` defines `ADC_BASE`, and `-o pump.h` defines `PUMP_STEP`. If the firmware has its own, as for a register's address or a pin, gcc only warns, and the code after the `#include` gets the table's number. Should the macros have `THIN` in their names, as the include guard does?
+14. **README.md's "about 5 seconds and 500 MB" for ten million entries is the easy case.** A smooth table with three axes took that. With noise it took 25 seconds, and with ten axes up to 28. Noise on one axis took 35 seconds and 2.2 GB, and printed a report of 1 GB.
