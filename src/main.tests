@@ -645,3 +645,22 @@ test "no table that --ignore can read is saved over, whatever is packed" (
     expect read_file_bytes("all") == whole
   })
 }
+
+const not_a_header = "--out is neither empty nor a header that thin wrote, and would be lost"
+
+test "a table with a flaw, or my firmware, isn't saved over" with scenarios {
+  with_tool(() => {
+    stored = each(
+      "speed,efficiency\n0,NaN\n1000,61\n2000,74\n",
+      "speed,efficiency\nrpm,%\n1000,61\n2000,74\n",
+      "#include \"pump.h\"\n\nint main(void) \{ return 0; }\n",
+    )
+
+    write_file("eff.csv", stored)
+    input = "speed,efficiency\n1000,61\n2000,74\n"
+    outcome = run_command("pack - -t 0.5 -o eff.csv", input: input)
+    expect read_file("eff.csv") == stored
+    expect outcome == refusal(2, not_a_header)
+    expect run_command("pack eff.csv -t 0.5 -o eff.h").exit_code == 2
+  })
+}
