@@ -127,6 +127,15 @@ fn holds_table(path: Path) -> Bool {
     io.stat never failed and io.reader never failed and io.Reader.read_line never failed
   }
 
+  // An ordinary file may be replaced just if it's empty, or starts as thin's headers do.
+  claim never uses files except [files.read]
+  claim every contents: List<u8> {
+    if succeeds and io.holds(path.display(), contents) {
+      last io.stat(path) returned stat
+        and result == (stat?.kind is some(:file) and not is_expendable(contents))
+    }
+  }
+
   if io.stat(path)?.kind is not some(:file) { return false }
   var reader = io.reader(path), sheet = Sheet()
   while sheet.values.is_empty() {
@@ -135,6 +144,11 @@ fn holds_table(path: Path) -> Bool {
   }
 
   true
+}
+
+spec fn is_expendable(contents: [u8]) -> Bool {
+  contents.is_empty()
+    or "// A lookup table and its reader, written by thin.".bytes.is_prefix_of(contents)
 }
 
 fn failed_its_check() -> never {

@@ -664,3 +664,31 @@ test "a table with a flaw, or my firmware, isn't saved over" with scenarios {
     expect run_command("pack eff.csv -t 0.5 -o eff.h").exit_code == 2
   })
 }
+
+const signature = "// A lookup table and its reader, written by thin."
+
+type SignatureBytes = Int where 0 <= it <= 50
+
+test "a file is replaced just if it's empty or starts as a header does" (
+  before: List<u8>,
+  kept: SignatureBytes,
+  after: List<u8>,
+) with scenarios {
+  stored = each(
+    concat([signature[..kept]]),
+    concat([signature[..kept], after]),
+    concat([signature, after]),
+    concat([before, signature, after]),
+  )
+
+  with_tool(() => {
+    write_file("mine", stored)
+    outcome = run_command("pack pump.csv -t 1 -o mine")
+    if stored.is_empty() or stored.starts_with(signature) {
+      expect outcome.exit_code == 0 and (read_file("mine") else "").contains("int mine_lookup(")
+    } else {
+      expect read_file_bytes("mine") == stored
+      expect outcome == refusal(2, not_a_header)
+    }
+  })
+}
