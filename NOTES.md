@@ -9,11 +9,12 @@ None.
 3. A question outside my table is refused as outside, and never gets a value, unless it's just the rounded end. One inside it is always answered, if it's in the reader's units or is one of my grid points.
 4. No breakpoint stays without a reason: each entry that the report names really would be past its own allowance without it.
 5. The reader on my controller uses only integers, and gives the answers that the command checked.
-6. A table with a gap, a repeat or a bad number in a column that's packed is refused, and a run that fails never damages a file of mine. No run saves over a table, even one that needs `--ignore`.
+6. A table with a gap, a repeat or a bad number in a column that's packed is refused, and a run that fails never damages a file of mine.
 7. Between breakpoints, an answer is the straight line through the cells around it, but for rounding, and is never above or below them all.
 8. Headers with different C names can be included together, and each reader answers from its own table.
 9. Headers that I've already packed give the values that they did.
 10. With `--ignore`, the header and the report are byte for byte those that I'd get by deleting the ignored columns from each line myself.
+11. No file of mine is saved over, unless it's empty or starts as thin's headers do.
 
 ## Other rules
 - A header has one value. A table with several outputs, such as flow and power, is packed once for each, with the others ignored.
@@ -44,5 +45,5 @@ None.
 - `ask` refuses a header whose reader or layout was edited, apart from its line endings. There is no checksum, so it answers from edited cells, as the C would.
 - In the report, `...` after a number stands for digits beyond the answer's unit. If that unit is 10 or more, a value or an error between two units is written as both, lower first: `-1300 to -1200`.
 - The report's worst entry is the one whose error is the largest multiple of its allowance, and those allowed 0 come first. An error between two units counts as halfway. Ties go to the larger error, and then by grid order.
-- `--out` replaces an existing file, but is refused if that's the named input, starts as a table does, or can't be read. A file starts as a table does if some choice of `--ignore` would read its first entry: after the names comes a line with a cell for each, and at least two are numbers. This run's own `--ignore` makes no difference.
+- `--out` goes by a file's exact first bytes, so one with just a blank line, or a header behind a byte-order mark, is refused. So is the named input, whatever it holds.
 - Numbers may have an exponent with E or Fortran's D. One beyond about 1e999 or 1e-999 counts as unreadable. A table may have up to 2^30 entries and as many columns, which is what the reader's 32-bit counts allow.

@@ -7,6 +7,9 @@ import ./axis { Axis, Breakpoints, Column, Ends }
 import ./number { Number, Places, Units }
 import ./packed { Bits, Scale, Table }
 
+// How every header starts, including those of earlier versions. `pack` goes by it to replace one.
+pub const signature = "// A lookup table and its reader, written by thin."
+
 const reader_template: [u8] = embed "reader.c.in"
 const line_width = 96
 const rounding_note = ", rounded from the table's "
@@ -95,7 +98,7 @@ pub fn Header.text(self) -> Text {
 // A column's name never ends its line, where a backslash would continue the comment.
 fn Header.introduction(self) -> Text {
   var text = """
-    // A lookup table and its reader, written by thin. Don't edit it: run thin again.
+    {signature} Don't edit it: run thin again.
     //
     //   int {@prefix}_lookup(const int32_t at[{@table.axes.size}], int32_t *answer);
     //

@@ -39,8 +39,8 @@ claim before io.save(_, bytes) {
   }
 }
 
-// The only file that's ever replaced is one that was found to hold no table.
-claim before io.save(path, _) { last holds_table(path) returned false }
+// The only file that's ever replaced is one that was found to be empty, or a header.
+claim before io.save(path, _) { last must_keep(path) returned false }
 
 // `ask` prints nothing but the answer to the question on the command line.
 claim before io.write_stdout(bytes) {
@@ -92,11 +92,7 @@ fn pack(input: Path?, options: Pack) {
     fail Problem { message: "--out is the input, which would be lost" }
   }
 
-  would_lose_table = holds_table(options.out.path()) catch e { fail WriteFailed { message: "{e}" } }
-  if would_lose_table {
-    fail Problem { message: "--out holds a table, which would be lost" }
-  }
-
+  refuse_to_lose(options.out.path())
   grid = Grid.of_sheet(read_sheet(input, options.ignored), tolerances, places)
   draft = thinning.thin(grid)
   table = draft.table(grid)
@@ -114,17 +110,25 @@ fn pack(input: Path?, options: Pack) {
   }
 }
 
-// Whether the file starts as a table does, with names and an entry. Standard input may have come
-// from any file, so only a file's contents can show that it's safe to replace. A table with labels
-// or remarks counts too, whichever columns this run reads.
-fn holds_table(path: Path) -> Bool {
+fn refuse_to_lose(out: Path) {
+  would_be_lost = must_keep(out) catch e { fail WriteFailed { message: "{e}" } }
+  if would_be_lost {
+    fail Problem {
+      message: "--out is neither empty nor a header that thin wrote, and would be lost",
+    }
+  }
+}
+
+// Standard input may have come from any file, so only a file's contents can show that it's safe to
+// replace.
+fn must_keep(path: Path) -> Bool {
   // An existing file is always opened, and one that can't be read is never taken to be safe.
   claim if succeeds {
     last io.stat(path) returned stat and (stat?.kind is not some(:file) or io.reader(path) called)
   }
 
   claim if succeeds {
-    io.stat never failed and io.reader never failed and io.Reader.read_line never failed
+    io.stat never failed and io.reader never failed and io.Reader.fill never failed
   }
 
   // An ordinary file may be replaced just if it's empty, or starts as thin's headers do.
@@ -137,13 +141,8 @@ fn holds_table(path: Path) -> Bool {
   }
 
   if io.stat(path)?.kind is not some(:file) { return false }
-  var reader = io.reader(path), sheet = Sheet()
-  while sheet.values.is_empty() {
-    line = reader.read_line() else return false
-    sheet.add_line(line) catch _ { return sheet.could_take_part_of(line) }
-  }
-
-  true
+  var reader = io.reader(path)
+  reader.fill(c_file.signature.size) > 0 and not reader.buffered().starts_with(c_file.signature)
 }
 
 spec fn is_expendable(contents: [u8]) -> Bool {

@@ -24,8 +24,12 @@ const pump = """
 
   """
 
+const signature = "// A lookup table and its reader, written by thin."
+const old_header = "{signature} Old."
+const not_a_header = "--out is neither empty nor a header that thin wrote, and would be lost"
+
 fn with_tool(scene: fn()) {
-  scenarios.run(main, autostart: false, files: [("pump.csv", pump), ("old.h", "old")], scene)
+  scenarios.run(main, autostart: false, files: [("pump.csv", pump), ("old.h", old_header)], scene)
 }
 
 fn refusal(exit_code: u8, message: Str) -> CommandResult {
@@ -57,8 +61,12 @@ test "a mistake is refused, and the files stay as they were" with scenarios {
       == refusal(2, "line 3: line 2 already has x=1")
     expect run_command("pack - -t 1 -o old.h", input: "x,v\n1,2\n3,oops\n")
       == refusal(2, "line 3: v isn't a number: \"oops\"")
+    write_file("eff.csv", "speed,efficiency\n0,NaN\n1000,61\n2000,74\n")
+    expect run_command("pack eff.csv -t 0.5 -o eff.h")
+      == refusal(2, "line 2: efficiency isn't a number: \"NaN\"")
+    expect read_file("eff.h") is none
     expect run_command("pack pump.csv -t 1 -o missing/a.h").exit_code == 3
-    expect read_file("old.h") == "old" and read_file("pump.csv") == pump
+    expect read_file("old.h") == old_header and read_file("pump.csv") == pump
   })
 }
 
@@ -137,7 +145,7 @@ test "a table on standard input isn't saved over" with scenarios {
   with_tool(() => {
     outcome = run_command("pack - -t 1 -o pump.csv", input: pump)
     expect read_file("pump.csv") == pump
-    expect outcome == refusal(2, "--out holds a table, which would be lost")
+    expect outcome == refusal(2, not_a_header)
   })
 }
 
@@ -170,17 +178,51 @@ test "a table with labels or remarks isn't saved over" with scenarios {
     )
 
     write_file("mine", stored)
-    expect run_command("pack pump.csv -t 1 -o mine")
-      == refusal(2, "--out holds a table, which would be lost")
+    expect run_command("pack pump.csv -t 1 -o mine") == refusal(2, not_a_header)
     expect read_file("mine") == stored
   })
 }
 
-test "a file that's no table, whichever columns are left out, is replaced" with scenarios {
+test "a file that's no table isn't saved over either" with scenarios {
   with_tool(() => {
-    write_file("a.h", each("", "x,v\n", "1 2\n3 4\n", "run,x,v\nR-1,1,NaN\n", "x v\n1 2 3\n"))
-    expect run_command("pack pump.csv -t 1 -o a.h").exit_code == 0
-    expect (read_file("a.h") else "").contains("int a_lookup(")
+    stored = each(
+      "x,v\n",
+      "1 2\n3 4\n",
+      "run,x,v\nR-1,1,NaN\n",
+      "x v\n1 2 3\n",
+      "\n",
+      "\u{feff}{signature}",
+    )
+
+    write_file("a.h", stored)
+    expect run_command("pack pump.csv -t 1 -o a.h") == refusal(2, not_a_header)
+    expect read_file("a.h") == stored
+  })
+}
+
+// The report for flows of 10, 30 and 30 at speeds of 1000, 2000 and 3000, with -t 0.5.
+fn corner_report(corner_line: Int) -> Text {
+  """
+    Packed 3 entries into 8 bytes: 3 cells of 1 bit.
+    A cell's flow is 10.000 plus its code times 20.000.
+    The reader was asked about every entry, and answered within 0.500.
+
+    speed keeps 3 of 3 breakpoints
+      1000 is an end of the range
+      2000 is kept by 1 entry:
+        line {corner_line}, speed=2000: 30.000 would read 20.000, off by 10.000
+      3000 is an end of the range
+
+    """
+}
+
+test "an empty file, an edited header or an earlier version's is replaced" with scenarios {
+  with_tool(() => {
+    write_file("t.csv", "speed,flow\n#1500,99\n1000,10\n2000,30\n3000,30\n")
+    write_file("t.h", each("", "{signature} Edited since.\r\n1,2\r\n", packed_earlier.utf8_lossy()))
+
+    expect run_command("pack t.csv -t 0.5 -o t.h") == CommandResult { stdout: corner_report(4) }
+    expect (read_file("t.h") else "").contains("int t_lookup(")
   })
 }
 
@@ -620,7 +662,7 @@ test "the header and the report are those of the table with the columns deleted"
   with_tool(() => {
     expected = run_command("pack - {options} -o a.h", input: pump_with_extras([], has_commas, seed))
     header = read_file("a.h") else panic("it packs")
-    write_file("a.h", "old")
+    write_file("a.h", old_header)
     write_file("all", whole)
     source = if is_piped { "-" } else { "all" }
     expect run_command("pack {source} {ignores} {options} -o a.h", input: whole) == expected
@@ -638,15 +680,12 @@ test "no table that --ignore can read is saved over, whatever is packed" (
   with_tool(() => {
     write_file("all", whole)
     for source in ["- {ignores}", "pump.csv", "pump.csv --ignore pressure"] {
-      expect run_command("pack {source} -t 1 -o all", input: whole)
-        == refusal(2, "--out holds a table, which would be lost")
+      expect run_command("pack {source} -t 1 -o all", input: whole) == refusal(2, not_a_header)
     }
 
     expect read_file_bytes("all") == whole
   })
 }
-
-const not_a_header = "--out is neither empty nor a header that thin wrote, and would be lost"
 
 test "a table with a flaw, or my firmware, isn't saved over" with scenarios {
   with_tool(() => {
@@ -661,11 +700,8 @@ test "a table with a flaw, or my firmware, isn't saved over" with scenarios {
     outcome = run_command("pack - -t 0.5 -o eff.csv", input: input)
     expect read_file("eff.csv") == stored
     expect outcome == refusal(2, not_a_header)
-    expect run_command("pack eff.csv -t 0.5 -o eff.h").exit_code == 2
   })
 }
-
-const signature = "// A lookup table and its reader, written by thin."
 
 type SignatureBytes = Int where 0 <= it <= 50
 

@@ -161,17 +161,6 @@ pub fn Sheet.add_line(edit self, line: [u8]) fails Problem {
   @add_row()
 }
 
-// Whether the line would be an entry if the columns where it has no number were left out.
-pub fn Sheet.could_take_part_of(self, line: [u8]) -> Bool {
-  cells = if @has_commas {
-    line.split(',').map(cell => cell.trim().trim_chars("\""))
-  } else {
-    line.words().list()
-  }
-
-  cells.size == @all_names.size and cells.count(cell => Number.read(cell) is not none) >= 2
-}
-
 fn Sheet.add_names(edit self, line: [u8]) fails Problem {
   proved require @names.is_empty()
 
