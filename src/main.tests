@@ -3,7 +3,7 @@ import file_details
 import random
 import server/scenarios {
   CommandResult, check_all_or_nothing, check_concurrent, read_file, read_file_bytes, run_command,
-  write_file,
+  start_command, write_file,
 }
 
 // The flow is straight but for a corner at a speed of 300.
@@ -726,5 +726,22 @@ test "a file is replaced just if it's empty or starts as a header does" (
       expect read_file_bytes("mine") == stored
       expect outcome == refusal(2, not_a_header)
     }
+  })
+}
+
+test "a table that's still arriving isn't saved over" with scenarios {
+  with_tool(() => {
+    if each(true, false) { write_file("all.csv", "") }
+    thin = start_command("pack - -t 0.5 -o all.csv")
+    expect thin.wait_for_exit(1s) is none
+
+    // As `tee all.csv` does.
+    thin.type_text(pump)
+    write_file("all.csv", pump)
+    thin.close_input()
+
+    expect thin.wait_for_exit(1s) == 2
+    expect thin.stdout() == "" and thin.stderr().contains(not_a_header)
+    expect read_file("all.csv") == pump
   })
 }
