@@ -42,6 +42,12 @@ claim before io.save(_, bytes) {
 // The only file that's ever replaced is one that was found to be empty, or a header.
 claim before io.save(path, _) { last must_keep(path) returned false }
 
+// That finding isn't stale: it was made once all the input had been read, and the header checked.
+claim before io.save(path, _) {
+  (after read_sheet(_, _) returned _ { must_keep(path) returned false })
+    and (after check.passes(_, _) returned _ { must_keep(path) returned false })
+}
+
 // `ask` prints nothing but the answer to the question on the command line.
 claim before io.write_stdout(bytes) {
   any cli.read<Options>(_, _, _, _, _) returned options {
@@ -86,6 +92,9 @@ Pack is cli.Cli {
 data WriteFailed { message: Text }
 
 fn pack(input: Path?, options: Pack) {
+  // The file at --out also has to be safe to replace before any input is read.
+  claim before read_sheet(_, _) { must_keep(options.out.path()) returned false }
+
   tolerances = Tolerances.read(options.tolerance, options.zones)
   places = read_places(options.places)
   if input is some(path) and io.is_same_file(path, options.out.path()) {
