@@ -14,7 +14,7 @@ None.
 8. Headers with different C names can be included together, and each reader answers from its own table.
 9. Headers that I've already packed give the values that they did.
 10. With `--ignore`, the header and the report are byte for byte those that I'd get by deleting the ignored columns from each line myself.
-11. No file of mine is saved over, unless it's empty or starts as thin's headers do.
+11. No file of mine is saved over, unless it's empty or starts as thin's headers do, both when the run starts and just before the header is saved.
 
 ## Other rules
 - A header has one value. A table with several outputs, such as flow and power, is packed once for each, with the others ignored.

@@ -113,6 +113,8 @@ fn pack(input: Path?, options: Pack) {
 
   if not check.passes(grid, text) { failed_its_check() }
 
+  // The file may have changed meanwhile, as it does if `tee` is writing the input to it.
+  refuse_to_lose(options.out.path())
   io.save(options.out.path(), text) catch e { fail WriteFailed { message: "{e}" } }
   io.with_stdout(add => report.write(grid, draft, options.entries, add)) catch e {
     fail WriteFailed { message: "the table was saved, but its report is incomplete: {e}" }

@@ -745,3 +745,24 @@ test "a table that's still arriving isn't saved over" with scenarios {
     expect read_file("all.csv") == pump
   })
 }
+
+test "a file of mine is refused before any input has come" with scenarios {
+  with_tool(() => {
+    thin = start_command("pack - -t 0.5 -o pump.csv")
+    expect thin.wait_for_exit(1s) == 2 and thin.stderr().contains(not_a_header)
+  })
+}
+
+test "a file that can no longer be read isn't saved over" with scenarios {
+  with_tool(() => {
+    thin = start_command("pack - -t 0.5 -o old.h")
+    expect thin.wait_for_exit(1s) is none
+    file_details.chmod("old.h", 0o200)
+    thin.type_text(pump)
+    thin.close_input()
+
+    expect thin.wait_for_exit(1s) == 3 and thin.stdout() == ""
+    file_details.chmod("old.h", 0o600)
+    expect read_file("old.h") == old_header
+  })
+}
