@@ -766,3 +766,23 @@ test "a file that can no longer be read isn't saved over" with scenarios {
     expect read_file("old.h") == old_header
   })
 }
+
+test "a missing cell isn't made up for by a remark that splits in two" with scenarios {
+  with_tool(() => {
+    (table, message) = each(
+      (
+        "speed\tflow\thead\tremark\n1000\t10\t4\tok\n2000\t\t17\tno flow\n3000\t30\t40\tok\n",
+        "line 3: expected 4 cells, but found 3",
+      ),
+      (
+        "speed,remark,flow,head\n1000,\"ok\",10,4\n2000,\"seal 2,3\",20\n3000,ok,30,5\n",
+        "line 3: a cell opens a quote that it doesn't close. Quotes don't hide a separator",
+      ),
+    )
+
+    write_file("all", table)
+    expect run_command("pack all --ignore head --ignore remark -t 0.5 -o t.h")
+      == refusal(2, message)
+    expect read_file("t.h") is none
+  })
+}
