@@ -103,3 +103,43 @@ test "a line is a comment by how it starts in the file" {
   expect sheet_of("run,x,v\n#17,1,2\n,3,4", ["run"]).lines == [3]
   expect problem_in("run,x,v\nR-1,#1,2", ["run"]) == "line 2: x isn't a number: \"#1\""
 }
+
+// A cell as I'd write it. A remark's words are all numbers, so any could pass for a packed cell.
+data Written { content: Content, is_missing: Bool }
+type Content = number(i8) | words(MoreWords) | quoted(MoreWords, has_separator: Bool)
+type MoreWords = Int where 0 <= it <= 2
+type WrittenCells = List<Written> where 1 <= it.size <= 4
+
+test "an entry has the numbers that I wrote under its names, or its line is refused" (
+  first: WrittenCells,
+) {
+  separator = each(",", " , ", "\t", " \t\t ", " ")
+  cells = first + [1, 2].map(n => Written { content: :number(i8(n)), is_missing: false })
+  var names = List<Text>(), ignored = List<Text>(), texts = List<Text>(), packed = ""
+  var is_whole = true
+  for i, cell in cells {
+    names.push("c{i}")
+    if cell.content is :number(n) { packed.add("{n} ") } else { ignored.push("c{i}") }
+
+    // Where a space is the separator, only a quoted remark can have several words.
+    gap = if separator == " " { "_" } else { " " }
+    text = match cell.content {
+      :number(n) => "{n}"
+      :words(more) => "7" + "{gap}8".repeat(more)
+      :quoted(more, has_separator) => {
+        if has_separator and more > 0 { is_whole = false }
+        "\"7" + "{if has_separator { separator } else { gap }}8".repeat(more) + "\""
+      }
+    }
+
+    if cell.is_missing { is_whole = false } else { texts.push(text) }
+  }
+
+  table = "{names.join(separator)}\n{texts.join(separator)}"
+  if is_whole {
+    sheet = sheet_of(table, ignored)
+    expect sheet.coordinates.flatten() + sheet.values == numbers(packed)
+  } else {
+    expect problem_in(table, ignored).starts_with("line 2: ")
+  }
+}
