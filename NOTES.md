@@ -20,7 +20,7 @@ None.
 - A header has one value. A table with several outputs, such as flow and power, is packed once for each, with the others ignored.
 - An ignored column's name follows the same rules as the others, and a bad or missing line of names is reported before a bad `--ignore`.
 - A line is a comment by how it starts in the file. So one whose ignored first cell is `#17` is skipped, and a `#` in the first cell that's packed, after an ignored one, is a bad number.
-- Quotes don't hide a separator in an entry's line, so an ignored `"worn, noisy"` is two cells.
+- An entry's line that has an open quote, and also a bad number or the wrong count of cells, is refused for the latter. Only between commas may a number be in quotes.
 - A table doesn't state its length. So one that was cut off after a whole layer, or within that layer's last value, is packed as a smaller table.
 - An entry's allowance is rounded down to the answer's unit, and an answer that is off by exactly that much is within it. Values are never rounded before they are compared.
 - A percentage is taken of a value's first 18 digits, and is itself read to 18, as an amount is.

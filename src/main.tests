@@ -619,7 +619,7 @@ test "a mistake with --ignore writes no file" with scenarios {
   })
 }
 
-// Anything that an ignored column might hold, but a separator or a leading #.
+// Anything that an ignored column might hold, but a separator, an open quote or a leading #.
 fn stray_cell(edit rng: random.Rng, has_commas: Bool) -> List<u8> {
   pieces: List<List<u8>> = ["NaN", "*****", "R-17", "2.5", "1e9999", "\"", "a#", "größe"].map(
     piece => copy piece.bytes
@@ -627,6 +627,7 @@ fn stray_cell(edit rng: random.Rng, has_commas: Bool) -> List<u8> {
 
   var cell = List<u8>()
   for _ in 0..rng.below(3) + Int(not has_commas) { cell.extend(pieces[rng.below(pieces.size)]) }
+  if cell.trim().starts_with("\"") and cell.count(byte => byte == '"') % 2 == 1 { cell.push('"') }
   cell
 }
 
@@ -784,5 +785,17 @@ test "a missing cell isn't made up for by a remark that splits in two" with scen
     expect run_command("pack all --ignore head --ignore remark -t 0.5 -o t.h")
       == refusal(2, message)
     expect read_file("t.h") is none
+  })
+}
+
+test "remarks between tabs may have spaces, commas and quotes" with scenarios {
+  with_tool(() => {
+    write_file(
+      "all.txt",
+      "speed\tflow\tremark\n1000\t\t10\tnew 6\" seal\t\n2000 \t30\t\"worn, noisy\"\n#2500\t99\tbad run\n\t3000\t 30\tok\n",
+    )
+
+    expect run_command("pack all.txt --ignore remark -t 0.5 -o t.h")
+      == CommandResult { stdout: corner_report(3) }
   })
 }

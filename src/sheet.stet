@@ -8,6 +8,9 @@ import ./number { Number }
 // Something that the user has to mend in the input or the options.
 pub data Problem { message: Text }
 
+// What stands between an entry's cells. With `tabs`, it's a run of blanks that includes a tab.
+type Separator = commas | tabs | blanks
+
 pub type Sheet {
   pub readonly ignored: List<Text>,
   pub readonly names: List<Text> = [],  // The columns that remain.
@@ -20,9 +23,10 @@ pub type Sheet {
   index_of: List<Map<Number, u32>> = [],
   all_names: List<Text> = [],
   positions: List<Size> = [],  // Where each column that remains is in a line.
-  has_commas: Bool = false,
+  separator: Separator = :blanks,
   line: Size = 0,
-  row: List<Number> = [],  // The numbers of the line that's being read.
+  row: List<Number> = [],        // The numbers of the line that's being read.
+  has_open_quote: Bool = false,  // Whether a cell of that line leaves a quote open.
 }
   claim @names.size != 1
     and @names.size <= axis.max_points
@@ -74,20 +78,36 @@ spec fn Sheet.is_entry(self, line: [u8]) -> Bool {
 }
 
 spec fn Sheet.cells_in(self, text: [u8]) -> [[u8]] {
-  if @has_commas {
-    text.parts(',').map(cell => cell.trim().trim_chars("\""))
-  } else {
-    text.word_list()
+  match @separator {
+    :commas => text.parts(',').map(cell => cell.trim())
+    :tabs => filled(text.parts('\t'))
+    :blanks => text.word_list()
   }
 }
 
-// Whether `row` has the numbers that remain of a line's first `count` cells.
+spec fn filled(parts: [[u8]]) -> [[u8]] {
+  parts.map(part => part.trim()).filter(cell => not cell.is_empty())
+}
+
+// Only between commas may a number be in quotes.
+spec fn Sheet.number_in(self, cell: [u8]) -> Number? {
+  Number.read(if @separator is :commas { cell.trim_chars("\"") } else { cell })
+}
+
+// Whether there's one cell for each name, and a number in each column that remains.
+spec fn Sheet.fits(self, cells: [[u8]]) -> Bool {
+  cells.size == @all_names.size
+    and every at in @positions { cells.get(at) is some(cell) and @number_in(cell) is not none }
+}
+
+// Whether `row` and `has_open_quote` are those of a line's first `count` cells.
 spec fn Sheet.has_read(self, cells: [[u8]], count: Int) -> Bool {
   0 <= count <= min(cells.size, @all_names.size)
+    and @has_open_quote == cells[..count].any(leaves_quote_open)
     and @row.size <= @positions.size
     and every column, at in @positions {
       if column < @row.size {
-        at < count and Number.read(cells[at]) == @row[column]
+        at < count and @number_in(cells[at]) == @row[column]
       } else {
         at >= count
       }
@@ -106,17 +126,15 @@ pub fn Sheet.add_line(edit self, line: [u8]) fails Problem {
     cells.size == @all_names.size
       and @lines[before.values.size] == @line
       and every column, at in @positions {
-        Number.read(cells[at]) == @number(before.values.size, column)
+        @number_in(cells[at]) == @number(before.values.size, column)
       }
   }
 
-  // What an ignored column holds is never a reason to refuse the line.
+  // But for an open quote, what an ignored column holds is never a reason to refuse the line.
   claim if before.is_entry(line)
       and before.values.size < axis.max_points
       and before.line < 1 << 56 {
-    succeeds
-      == (cells.size == before.all_names.size
-        and every at in before.positions { Number.read(cells[at]) is not none })
+    succeeds == (before.fits(cells) and not cells.any(leaves_quote_open))
   }
 
   // The entries before it stay as they were.
@@ -135,19 +153,43 @@ pub fn Sheet.add_line(edit self, line: [u8]) fails Problem {
     fail @problem("a 32-bit reader can't count so many entries")
   }
 
+  @read_row(text)
+  if @has_open_quote {
+    fail @problem("a cell opens a quote that it doesn't close. Quotes don't hide a separator")
+  }
+
+  @add_row()
+}
+
+fn Sheet.read_row(edit self, text: [u8]) fails Problem {
+  spec cells = (old self).cells_in(text)
+  claim succeeds == (old self).fits(cells)
+  claim if succeeds { @has_read(cells, cells.size) }
+
   @row.clear()
+  @has_open_quote = false
   var found = 0
-  if @has_commas {
-    spec parts = text.parts(',')
-    for cell in text.split(',') {
-      invariant 0 <= found <= parts.size and _rest.remaining() == parts[found..]
+  match @separator {
+    :commas => {
+      spec parts = text.parts(',')
+      for cell in text.split(',') {
+        invariant 0 <= found <= parts.size and _rest.remaining() == parts[found..]
+        invariant @has_read(cells, found)
+
+        @add_cell(found, cell.trim())
+        found += 1
+      }
+    }
+    :tabs => for part in text.split('\t') {
+      invariant 0 <= found <= cells.size and filled(_rest.remaining()) == cells[found..]
       invariant @has_read(cells, found)
 
-      @add_cell(found, cell.trim().trim_chars("\""))
+      cell = part.trim()
+      if cell.is_empty() { continue }
+      @add_cell(found, cell)
       found += 1
     }
-  } else {
-    for cell in text.words() {
+    :blanks => for cell in text.words() {
       invariant 0 <= found <= cells.size and _rest.remaining() == cells[found..]
       invariant @has_read(cells, found)
 
@@ -157,16 +199,14 @@ pub fn Sheet.add_line(edit self, line: [u8]) fails Problem {
   }
 
   if found < @all_names.size { fail @wrong_count("{found}") }
-
-  @add_row()
 }
 
 fn Sheet.add_names(edit self, line: [u8]) fails Problem {
   proved require @names.is_empty()
 
   text = line.utf8() else fail @problem("the column names aren't UTF-8")
-  @has_commas = text.has(',')
-  names = if @has_commas {
+  has_commas = text.has(',')
+  names = if has_commas {
     rows = csv.rows(text.replace(", \"", ",\""), ',') catch e {
       fail @problem("{e.kind.message()}")
     }
@@ -198,8 +238,20 @@ fn Sheet.add_names(edit self, line: [u8]) fails Problem {
   @coordinates = List.filled(positions.size - 1, [])
   @index_of = List.filled(positions.size - 1, Map())
   @names = positions.map(at => names[at])
+  @separator = if has_commas {
+    :commas
+  } else if not @ignored.is_empty() and has_tabs_between_words(text) {
+    :tabs
+  } else {
+    :blanks
+  }
+
   @all_names = names
   @positions = positions
+}
+
+fn has_tabs_between_words(text: Str) -> Bool {
+  text.split('\t').all(part => part.words().get(1) is none)
 }
 
 fn positions_without(ignored: [Text], names: [Text]) -> List<Size> fails Problem {
@@ -235,13 +287,20 @@ fn positions_without(ignored: [Text], names: [Text]) -> List<Size> fails Problem
 
 fn Sheet.add_cell(edit self, at: Size, cell: [u8]) fails Problem {
   if at >= @all_names.size { fail @wrong_count("more") }
+  if leaves_quote_open(cell) { @has_open_quote = true }
   if @positions.get(@row.size) != at { return }
 
-  number = Number.read(cell) else fail @problem(
-    "{@names[@row.size]} isn't a number: \"{cell.utf8_lossy().first_bytes(40)}\""
+  text = if @separator is :commas { cell.trim_chars("\"") } else { cell }
+  number = Number.read(text) else fail @problem(
+    "{@names[@row.size]} isn't a number: \"{text.utf8_lossy().first_bytes(40)}\""
   )
 
   @row.push(number)
+}
+
+// Such a cell is likely the start of a quoted remark that has a separator in it.
+fn leaves_quote_open(cell: [u8]) -> Bool {
+  cell.first() == '"' and cell.count(byte => byte == '"') % 2 == 1
 }
 
 fn Sheet.add_row(edit self) {

@@ -61,12 +61,12 @@ test "a refused line leaves nothing behind" {
   expect sheet.values == numbers("3 9") and sheet.lines == [2, 4]
 }
 
-test "an ignored column may be anywhere, and hold anything but the separator" {
+test "an ignored column may be anywhere, and hold anything but the separator or an open quote" {
   sheet = sheet_of(
     each(
-      "run,x,head,flow,remark\n,1,NaN,5,\nR 2,2,\"3,7,# new seal\n",
+      "run,x,head,flow,remark\n,1,NaN,5,\nR 2,2,3\",7,# new seal\n",
       "x, \"run\", \"head\",remark,flow\n1,,,,5\n2,1,2,3,7\n",
-      "remark run head x flow\nworn,noisy R-17 ***** 1 5\n\" # 1e9999 2 7\n",
+      "remark run head x flow\nworn,noisy R-17 ***** 1 5\n\"\" # 1e9999 2 7\n",
     ),
     ["remark", "run", "head", "run"],
   )
@@ -102,6 +102,39 @@ test "a bad number beside an ignored column is refused by its own name" {
 test "a line is a comment by how it starts in the file" {
   expect sheet_of("run,x,v\n#17,1,2\n,3,4", ["run"]).lines == [3]
   expect problem_in("run,x,v\nR-1,#1,2", ["run"]) == "line 2: x isn't a number: \"#1\""
+}
+
+test "with --ignore and a tab between each two names, only a tab separates cells" {
+  names = each("x\tv\ta", " x \t\t v\ta\t")
+  sheet = sheet_of("{names}\n1\t5\tno flow\n\t2 \t \t 7\t\"worn, noisy\"\t", ["a"])
+  expect sheet.coordinates == [numbers("1 2")] and sheet.values == numbers("5 7")
+  expect problem_in("{names}\n1\t5", ["a"]) == "line 2: expected 3 cells, but found 2"
+  expect problem_in("{names}\n1 5\tok", ["a"]) == "line 2: x isn't a number: \"1 5\""
+  expect problem_in("{names}\n1\t\"5\"\tok", ["a"]) == "line 2: v isn't a number: \"\"5\"\""
+}
+
+test "any other table with tabs is split as it was" {
+  expect sheet_of("x\tv\n1 5\n2\t7").values == numbers("5 7")
+  expect sheet_of("x\tflow rate\ta\n1 2 5\tok", ["a"]).names == ["x", "flow", "rate"]
+  expect problem_in("x v\ta\n1\t5\tno flow", ["a"]) == "line 2: expected 3 cells, but found more"
+  expect sheet_of("x,\tv,\ta\n1,\t5,\tno\tflow", ["a"]).values == numbers("5")
+}
+
+test "a cell that starts with a quote has to have an even number of them" {
+  message = "line 2: a cell opens a quote that it doesn't close. Quotes don't hide a separator"
+  expect problem_in(each("x,v\n\"1,2\"", "x,v\n1, \"2 ", "x,v\n1,\"\"2\"")) == message
+
+  separator = each(",", " , ", "\t", " \t ", " ")
+  start = "x;v;a\n1;2;".replace(";", separator)
+  for cell in ["\"", "\"b", "\"b\"\"", "\"b\"c\""] {
+    expect problem_in(start + cell, ["a"]) == message
+  }
+
+  for cell in ["\"\"", "\"b\"", "\"b\"c", "\"6\"\"\"", "6\"", "b\"c"] {
+    expect sheet_of(start + cell, ["a"]).values == numbers("2")
+  }
+
+  expect sheet_of("x,v\n# \"a,\"b\n1,2\"").values == numbers("2")
 }
 
 // A cell as I'd write it. A remark's words are all numbers, so any could pass for a packed cell.
