@@ -137,6 +137,11 @@ pub fn Sheet.add_line(edit self, line: [u8]) fails Problem {
     succeeds == (before.fits(cells) and not cells.any(leaves_quote_open))
   }
 
+  // A line that has all that an entry needs is never skipped, however it starts.
+  claim if succeeds and not before.names.is_empty() and before.fits(cells) {
+    @values.size == before.values.size + 1
+  }
+
   // The entries before it stay as they were.
   claim @ignored == before.ignored
   claim before.names.is_empty() or (@names == before.names and @all_names == before.all_names)
