@@ -19,7 +19,7 @@ None.
 ## Other rules
 - A header has one value. A table with several outputs, such as flow and power, is packed once for each, with the others ignored.
 - An ignored column's name follows the same rules as the others, and a bad or missing line of names is reported before a bad `--ignore`.
-- A line is a comment by how it starts in the file. So one whose ignored first cell is `#17` is skipped, and a `#` in the first cell that's packed, after an ignored one, is a bad number.
+- A line is a comment by how it starts in the file, apart from blanks. So a `#` in the first cell that's packed, after an ignored one, is a bad number.
 - An entry's line that has an open quote, and also a bad number or the wrong count of cells, is refused for the latter. Only between commas may a number be in quotes.
 - A table doesn't state its length. So one that was cut off after a whole layer, or within that layer's last value, is packed as a smaller table.
 - An entry's allowance is rounded down to the answer's unit, and an answer that is off by exactly that much is within it. Values are never rounded before they are compared.

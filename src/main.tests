@@ -805,7 +805,7 @@ test "an entry whose ignored first cell is #N/A doesn't vanish" with scenarios {
     write_file("all.csv", "head,speed,flow\n# m,rpm,l/s\n4,1000,10\n#N/A,2000,50\n3,3000,30\n")
     expect run_command("pack all.csv --ignore head -t 0.5 -o t.h") == refusal(
       2,
-      "line 4: this could be a comment or an entry. Delete it, or take the # off its first cell",
+      "line 4: this could be a comment or an entry. Delete it, or start it with something else",
     )
     expect read_file("t.h") is none
   })

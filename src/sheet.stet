@@ -1,6 +1,8 @@
 // The input as it's written: a line of column names, and then a line for each entry, with its
 // coordinates first and its value last. Columns that the user ignores may stand anywhere among
 // those.
+part proofs/sheet
+
 import csv
 import ./axis
 import ./number { Number }
@@ -142,6 +144,11 @@ pub fn Sheet.add_line(edit self, line: [u8]) fails Problem {
     @values.size == before.values.size + 1
   }
 
+  // Every other comment is skipped, as a blank line is.
+  claim if line.trim().first() is none | some('#') and before.line < 1 << 56 {
+    succeeds or before.fits(cells)
+  }
+
   // The entries before it stay as they were.
   claim @ignored == before.ignored
   claim before.names.is_empty() or (@names == before.names and @all_names == before.all_names)
@@ -152,7 +159,8 @@ pub fn Sheet.add_line(edit self, line: [u8]) fails Problem {
 
   @line = Size.of(@line + 1) else fail @problem("there are too many lines to count")
   text = line.trim()
-  if text.is_empty() or text[0] == '#' { return }
+  if text.is_empty() { return }
+  if text[0] == '#' { return @skip_comment(text) }
   if @names.is_empty() { return @add_names(text) }
   if @values.size == axis.max_points {
     fail @problem("a 32-bit reader can't count so many entries")
@@ -164,6 +172,17 @@ pub fn Sheet.add_line(edit self, line: [u8]) fails Problem {
   }
 
   @add_row()
+}
+
+// An ignored first cell may start with # too, as a spreadsheet's #N/A does.
+fn Sheet.skip_comment(edit self, text: [u8]) fails Problem {
+  proved require text.first() == '#'
+  claim succeeds == (@names.is_empty() or not (old self).fits((old self).cells_in(text)))
+
+  proof first_cell_is_no_number(self, text)
+  if @positions.first() is none | some(0) { return }
+  @read_row(text) catch _ { return }
+  fail @problem("this could be a comment or an entry. Delete it, or start it with something else")
 }
 
 fn Sheet.read_row(edit self, text: [u8]) fails Problem {

@@ -100,8 +100,38 @@ test "a bad number beside an ignored column is refused by its own name" {
 }
 
 test "a line is a comment by how it starts in the file" {
-  expect sheet_of("run,x,v\n#17,1,2\n,3,4", ["run"]).lines == [3]
+  expect sheet_of("run,x,v\n#17,a,2\n,3,4", ["run"]).lines == [3]
   expect problem_in("run,x,v\nR-1,#1,2", ["run"]) == "line 2: x isn't a number: \"#1\""
+}
+
+test "a comment that could be an entry is refused" {
+  table = each(
+    "run,x,v,a\n#17,1,2,",
+    "run,x,v,a\n  #N/A, \"1\" ,2,#N/A",
+    "run,x,v,a\n#N/A,1,2,\"open",
+    "run x v a\n# 1 2 ok",
+    "run\tx\tv\ta\n# bad run\t\t1\t2\tno flow",
+  )
+
+  expect problem_in(table, ["run", "a"])
+    == "line 2: this could be a comment or an entry. Delete it, or start it with something else"
+}
+
+test "every other comment is skipped" {
+  table = each(
+    "#17,1,2\nrun,x,v\n,3,4",
+    "run,x,v\n# m,rpm,l/s\n,3,4",
+    "run,x,v\n#17,1\n,3,4",
+    "run,x,v\n#17,1,2,\n,3,4",
+    "run,x,v\n#17,1,NaN\n,3,4",
+    "run x v\n# 17 1 2\na 3 4",
+    "run x v\n# \"worn seal\"\na 3 4",
+    "run\tx\tv\n#17 1 2\na\t3\t4",
+    "x,run,v\n#1,17,2\n3,,4",
+  )
+
+  sheet = sheet_of(table, ["run"])
+  expect sheet.lines == [3] and sheet.coordinates == [numbers("3")] and sheet.values == numbers("4")
 }
 
 test "with --ignore and a tab between each two names, only a tab separates cells" {
