@@ -810,3 +810,21 @@ test "an entry whose ignored first cell is #N/A doesn't vanish" with scenarios {
     expect read_file("t.h") is none
   })
 }
+
+test "a second -t, -o or --entries is refused" with scenarios {
+  with_tool(() => {
+    (options, name) = each(
+      ("-t 0.05 --tolerance 1% -o t.h", "--tolerance"),
+      ("-t 0.05 -t 1% -o t.h", "-t"),
+      ("--tolerance=1 -o t.h -t1", "-t"),
+      ("-t 1 -o t.h --out old.h", "--out"),
+      ("--out t.h -t 1 -o t.h", "-o"),
+      ("-t 1 -o t.h --entries 3 --entries=3", "--entries"),
+    )
+
+    outcome = run_command("pack pump.csv {options}")
+    expect outcome.exit_code == 2 and outcome.stdout == ""
+    expect outcome.stderr.contains("{name} was given twice")
+    expect read_file("t.h") is none and read_file("old.h") == old_header
+  })
+}
