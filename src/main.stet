@@ -225,7 +225,7 @@ fn main() -> u8 {
     run never called or io.save returned _ or io.write_stdout returned _
   }
 
-  options = cli.read<Options>("thin") catch e { return cli.report(e) }
+  options = cli.read<Options>("thin", reject_repeats: true) catch e { return cli.report(e) }
   run(options.command) catch e {
     return match e {
       Refusal(refusal) => report_error(1, refusal.message)

@@ -815,10 +815,10 @@ test "a second -t, -o or --entries is refused" with scenarios {
   with_tool(() => {
     (options, name) = each(
       ("-t 0.05 --tolerance 1% -o t.h", "--tolerance"),
-      ("-t 0.05 -t 1% -o t.h", "-t"),
-      ("--tolerance=1 -o t.h -t1", "-t"),
+      ("-t 0.05 -t 1% -o t.h", "--tolerance"),
+      ("--tolerance=1 -o t.h -t1", "--tolerance"),
       ("-t 1 -o t.h --out old.h", "--out"),
-      ("--out t.h -t 1 -o t.h", "-o"),
+      ("--out t.h -t 1 -o t.h", "--out"),
       ("-t 1 -o t.h --entries 3 --entries=3", "--entries"),
     )
 
