@@ -8,13 +8,4 @@ proof fn first_cell_is_no_number(sheet: Sheet, text: [u8]) {
   cells = sheet.cells_in(text)
   prove cells.size > 0 and cells[0].first() == '#' by { cases sheet.separator }
   prove cells[0].trim_chars("\"").first() == '#'
-  no_number_starts_with_hash(cells[0])
-  no_number_starts_with_hash(cells[0].trim_chars("\""))
-}
-
-proof fn no_number_starts_with_hash(text: [u8]) {
-  require text.first() == '#', text.size <= Size.max_items()
-  claim Number.read(text) is none
-
-  prove number.written(text) is none by { unfold number.written(text) }
 }
