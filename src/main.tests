@@ -1,13 +1,9 @@
 // These tests run the real main on a simulated machine.
-import file_details
 import random
-import server/scenarios {
-  CommandResult, check_all_or_nothing, check_concurrent, read_file, read_file_bytes, run_command,
-  start_command, write_file,
-}
+import server/scenarios { CommandResult, read_file, run_command, write_file }
 
 // The flow is straight but for a corner at a speed of 300.
-const pump = """
+pub const pump = """
   speed,pressure,flow
   100,1.0,10
   100,1.5,9
@@ -24,15 +20,14 @@ const pump = """
 
   """
 
-const signature = "// A lookup table and its reader, written by thin."
-const old_header = "{signature} Old."
-const not_a_header = "--out is neither empty nor a header that thin wrote, and would be lost"
+pub const signature = "// A lookup table and its reader, written by thin."
+pub const old_header = "{signature} Old."
 
-fn with_tool(scene: fn()) {
+pub fn with_tool(scene: fn()) {
   scenarios.run(main, autostart: false, files: [("pump.csv", pump), ("old.h", old_header)], scene)
 }
 
-fn refusal(exit_code: u8, message: Str) -> CommandResult {
+pub fn refusal(exit_code: u8, message: Str) -> CommandResult {
   CommandResult { exit_code, stderr: "thin: {message}\n" }
 }
 
@@ -68,23 +63,6 @@ test "a mistake is refused, and the files stay as they were" with scenarios {
     expect run_command("pack pump.csv -t 1 -o missing/a.h").exit_code == 3
     expect read_file("old.h") == old_header and read_file("pump.csv") == pump
   })
-}
-
-test "whatever fails, the header is the old one or the new one" with scenarios {
-  with_tool(() => check_all_or_nothing("pack pump.csv -t 0.3 -o old.h"))
-}
-
-table Concurrent | arguments: Str {
-  fine           | "pack pump.csv -t 0.1 -o old.h"
-  coarse         | "pack pump.csv -t 5 -o old.h"
-  ask            | "ask old.h speed=200 pressure=1.5"
-}
-
-test "two commands at once act as if one ran after the other" (
-  first: Concurrent,
-  second: Concurrent,
-) with scenarios {
-  with_tool(() => check_concurrent(first.arguments, second.arguments))
 }
 
 test "the report names the entries that kept each breakpoint" with scenarios {
@@ -141,67 +119,8 @@ test "a header still answers once its line endings have been changed" with scena
   })
 }
 
-test "a table on standard input isn't saved over" with scenarios {
-  with_tool(() => {
-    outcome = run_command("pack - -t 1 -o pump.csv", input: pump)
-    expect read_file("pump.csv") == pump
-    expect outcome == refusal(2, not_a_header)
-  })
-}
-
-test "no table is saved over, however it's written and whatever is packed" (
-  values: List<i16>,
-  comments: List<Bool>,
-  has_commas: Bool,
-  has_bad_line: Bool,
-  is_from_windows: Bool,
-) with scenarios {
-  lines = comments.map(is_comment => "# Pump 7".repeat(Int(is_comment)))
-    + ["x v", "-1 0.5"].map(line => "{line}")
-    + List.filled_by(values.size, x => "{x} {values[x]}")
-  clean = lines.join("\n").replace(" ", if has_commas { "," } else { " " })
-  var stored = if has_bad_line { "{clean}\nnan" } else { copy clean }
-  if is_from_windows { stored = "\u{feff}{stored.replace("\n", "\r\n")}" }
-  with_tool(() => {
-    write_file("mine", stored)
-    outcome = run_command("pack {each("-", "mine", "pump.csv")} -t 1 -o ./mine", input: clean)
-    expect read_file("mine") == stored and outcome.exit_code == 2
-  })
-}
-
-test "a table with labels or remarks isn't saved over" with scenarios {
-  with_tool(() => {
-    stored = each(
-      "run,speed,flow,remark\nR-1,100,10,\n",
-      "speed,head,flow\r\n \"100\" ,*****, 10\r\n",
-      "# second rig\nlabel heat flow power\n\n# cold\na,b 0 NaN 5\n",
-    )
-
-    write_file("mine", stored)
-    expect run_command("pack pump.csv -t 1 -o mine") == refusal(2, not_a_header)
-    expect read_file("mine") == stored
-  })
-}
-
-test "a file that's no table isn't saved over either" with scenarios {
-  with_tool(() => {
-    stored = each(
-      "x,v\n",
-      "1 2\n3 4\n",
-      "run,x,v\nR-1,1,NaN\n",
-      "x v\n1 2 3\n",
-      "\n",
-      "\u{feff}{signature}",
-    )
-
-    write_file("a.h", stored)
-    expect run_command("pack pump.csv -t 1 -o a.h") == refusal(2, not_a_header)
-    expect read_file("a.h") == stored
-  })
-}
-
 // The report for flows of 10, 30 and 30 at speeds of 1000, 2000 and 3000, with -t 0.5.
-fn corner_report(corner_line: Int) -> Text {
+pub fn corner_report(corner_line: Int) -> Text {
   """
     Packed 3 entries into 8 bytes: 3 cells of 1 bit.
     A cell's flow is 10.000 plus its code times 20.000.
@@ -214,16 +133,6 @@ fn corner_report(corner_line: Int) -> Text {
       3000 is an end of the range
 
     """
-}
-
-test "an empty file, an edited header or an earlier version's is replaced" with scenarios {
-  with_tool(() => {
-    write_file("t.csv", "speed,flow\n#1500,99\n1000,10\n2000,30\n3000,30\n")
-    write_file("t.h", each("", "{signature} Edited since.\r\n1,2\r\n", packed_earlier.utf8_lossy()))
-
-    expect run_command("pack t.csv -t 0.5 -o t.h") == CommandResult { stdout: corner_report(4) }
-    expect (read_file("t.h") else "").contains("int t_lookup(")
-  })
 }
 
 test "a point with a float's stray digits can be asked about as it's written" with scenarios {
@@ -337,20 +246,8 @@ test "a table is refused if a later axis of two breakpoints would lose an end" w
   })
 }
 
-test "a table that can't be read isn't saved over, though its folder can be written"
-    with scenarios {
-  with_tool(() => {
-    file_details.chmod("pump.csv", each(0o000, 0o200))
-    outcome = run_command("pack - -t 1 -o pump.csv", input: pump)
-    file_details.chmod("pump.csv", 0o600)
-    expect read_file("pump.csv") == pump
-    expect outcome == refusal(3, "\"pump.csv\": access is denied")
-    expect run_command("pack - -t 1 -o new.h", input: pump).exit_code == 0
-  })
-}
-
 // An earlier version wrote this as pump-1.5kW.h, and gave the answers below. Never pack it again.
-const packed_earlier: [u8] = embed "packed_earlier.h"
+pub const packed_earlier: [u8] = embed "packed_earlier.h"
 
 test "a header that's already packed gives the values that it did" with scenarios {
   with_tool(() => {
@@ -632,7 +529,7 @@ fn stray_cell(edit rng: random.Rng, has_commas: Bool) -> List<u8> {
 }
 
 // Returns `pump` with a comment, and with a column called extra0, extra1... put in at each place.
-fn pump_with_extras(places: [u8], has_commas: Bool, seed: u32) -> List<u8> {
+pub fn pump_with_extras(places: [u8], has_commas: Bool, seed: u32) -> List<u8> {
   var rng = random.new(seed), text = List<u8>()
   for row, line in pump.lines() {
     var cells = line.split(',').map(cell => copy cell.bytes)
@@ -648,7 +545,11 @@ fn pump_with_extras(places: [u8], has_commas: Bool, seed: u32) -> List<u8> {
   text
 }
 
-type ExtraPlaces = List<u8> where 1 <= it.size <= 5
+pub fn ignore_extras(places: [u8]) -> Text {
+  List.filled_by(places.size, i => "--ignore extra{i}").join(" ")
+}
+
+pub type ExtraPlaces = List<u8> where 1 <= it.size <= 5
 
 test "the header and the report are those of the table with the columns deleted" (
   places: ExtraPlaces,
@@ -658,7 +559,7 @@ test "the header and the report are those of the table with the columns deleted"
   seed: u32,
 ) with scenarios {
   whole = pump_with_extras(places, has_commas, seed)
-  ignores = List.filled_by(places.size, i => "--ignore extra{i}").join(" ")
+  ignores = ignore_extras(places)
   options = if has_zone { "-t 5% --zone pressure=2:2,0.1 --places speed=1" } else { "-t 0.3" }
   with_tool(() => {
     expected = run_command("pack - {options} -o a.h", input: pump_with_extras([], has_commas, seed))
@@ -668,103 +569,6 @@ test "the header and the report are those of the table with the columns deleted"
     source = if is_piped { "-" } else { "all" }
     expect run_command("pack {source} {ignores} {options} -o a.h", input: whole) == expected
     expect read_file("a.h") == header
-  })
-}
-
-test "no table that --ignore can read is saved over, whatever is packed" (
-  places: ExtraPlaces,
-  has_commas: Bool,
-  seed: u32,
-) with scenarios {
-  whole = pump_with_extras(places, has_commas, seed)
-  ignores = List.filled_by(places.size, i => "--ignore extra{i}").join(" ")
-  with_tool(() => {
-    write_file("all", whole)
-    for source in ["- {ignores}", "pump.csv", "pump.csv --ignore pressure"] {
-      expect run_command("pack {source} -t 1 -o all", input: whole) == refusal(2, not_a_header)
-    }
-
-    expect read_file_bytes("all") == whole
-  })
-}
-
-test "a table with a flaw, or my firmware, isn't saved over" with scenarios {
-  with_tool(() => {
-    stored = each(
-      "speed,efficiency\n0,NaN\n1000,61\n2000,74\n",
-      "speed,efficiency\nrpm,%\n1000,61\n2000,74\n",
-      "#include \"pump.h\"\n\nint main(void) \{ return 0; }\n",
-    )
-
-    write_file("eff.csv", stored)
-    input = "speed,efficiency\n1000,61\n2000,74\n"
-    outcome = run_command("pack - -t 0.5 -o eff.csv", input: input)
-    expect read_file("eff.csv") == stored
-    expect outcome == refusal(2, not_a_header)
-  })
-}
-
-type SignatureBytes = Int where 0 <= it <= 50
-
-test "a file is replaced just if it's empty or starts as a header does" (
-  before: List<u8>,
-  kept: SignatureBytes,
-  after: List<u8>,
-) with scenarios {
-  stored = each(
-    concat([signature[..kept]]),
-    concat([signature[..kept], after]),
-    concat([signature, after]),
-    concat([before, signature, after]),
-  )
-
-  with_tool(() => {
-    write_file("mine", stored)
-    outcome = run_command("pack pump.csv -t 1 -o mine")
-    if stored.is_empty() or stored.starts_with(signature) {
-      expect outcome.exit_code == 0 and (read_file("mine") else "").contains("int mine_lookup(")
-    } else {
-      expect read_file_bytes("mine") == stored
-      expect outcome == refusal(2, not_a_header)
-    }
-  })
-}
-
-test "a table that's still arriving isn't saved over" with scenarios {
-  with_tool(() => {
-    if each(true, false) { write_file("all.csv", "") }
-    thin = start_command("pack - -t 0.5 -o all.csv")
-    expect thin.wait_for_exit(1s) is none
-
-    // As `tee all.csv` does.
-    thin.type_text(pump)
-    write_file("all.csv", pump)
-    thin.close_input()
-
-    expect thin.wait_for_exit(1s) == 2
-    expect thin.stdout() == "" and thin.stderr().contains(not_a_header)
-    expect read_file("all.csv") == pump
-  })
-}
-
-test "a file of mine is refused before any input has come" with scenarios {
-  with_tool(() => {
-    thin = start_command("pack - -t 0.5 -o pump.csv")
-    expect thin.wait_for_exit(1s) == 2 and thin.stderr().contains(not_a_header)
-  })
-}
-
-test "a file that can no longer be read isn't saved over" with scenarios {
-  with_tool(() => {
-    thin = start_command("pack - -t 0.5 -o old.h")
-    expect thin.wait_for_exit(1s) is none
-    file_details.chmod("old.h", 0o200)
-    thin.type_text(pump)
-    thin.close_input()
-
-    expect thin.wait_for_exit(1s) == 3 and thin.stdout() == ""
-    file_details.chmod("old.h", 0o600)
-    expect read_file("old.h") == old_header
   })
 }
 
