@@ -4,10 +4,8 @@ import server/scenarios {
   CommandResult, check_all_or_nothing, check_concurrent, read_file, read_file_bytes, run_command,
   start_command, write_file,
 }
-import ../main {
-  ExtraPlaces, corner_report, ignore_extras, old_header, packed_earlier, pump, pump_with_extras,
-  refusal, signature, with_tool,
-}
+import ../main { corner_report, old_header, packed_earlier, pump, refusal, signature, with_tool }
+import ./ignore { ExtraPlaces, ignore_extras, pump_with_extras }
 
 const not_a_header = "--out is neither empty nor a header that thin wrote, and would be lost"
 
