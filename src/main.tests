@@ -94,6 +94,32 @@ test "the report names the entries that kept each breakpoint" with scenarios {
   })
 }
 
+test "a table in Fortran's notation and in no order is packed, and then asked" with scenarios {
+  with_tool(() => {
+    report = """
+      Packed 5 entries into 8 bytes: 3 cells of 1 bit.
+      A cell's flow is 10.000 plus its code times 30.000.
+      The reader was asked about every entry, and answered within 0.500.
+
+      heat keeps 3 of 5 breakpoints
+        0.00 is an end of the range
+        1.50 is kept by 3 entries, and most of all by:
+          line 2, heat=1.50: 40.000 would read 10.000, off by 30.000
+        3.00 is an end of the range
+
+      """
+
+    write_file("t.txt", "heat  flow\n1.5D+00  4.0D+01\n0  1.0D+01\n3  10\n.5  2d1\n1  3.0E+01\n")
+    expect run_command("pack t.txt -t 0.5 -o t.h --places heat=2 --entries 1")
+      == CommandResult { stdout: report }
+    expect run_command("ask t.h heat=0.75") == CommandResult { stdout: "25.000\n" }
+    expect run_command("ask t.h heat=0.755") == refusal(
+      2,
+      "the reader takes heat in units of 0.01, so it can't be asked about 0.755. For finer units, pack with --places",
+    )
+  })
+}
+
 test "two pumps whose names differ after a dot have their own readers" with scenarios {
   with_tool(() => {
     for (file, reader, guard) in [

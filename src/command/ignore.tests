@@ -115,6 +115,43 @@ test "remarks between tabs may have spaces, commas and quotes" with scenarios {
   })
 }
 
+test "a comment is skipped under an ignored first column, if it couldn't be an entry"
+    with scenarios {
+  with_tool(() => {
+    table = """
+      run,speed,pressure,flow
+      # id,rpm,bar,l/s
+      #bad,1000,1,NaN
+      a,1000,1,10
+      b,1000,2,"10"
+      c,2000,1,30
+      d,2000,2,30
+
+      """
+
+    report = """
+      Packed 4 entries into 11 bytes: 2 x 2 cells of 1 bit.
+      A cell's flow is 10 plus its code times 20.
+      The reader was asked about every entry, and answered within 0.
+
+      speed keeps 2 of 2 breakpoints
+        1000 is an end of the range
+        2000 is an end of the range
+
+      pressure keeps 2 of 2 breakpoints
+        1 is an end of the range
+        2 is an end of the range
+
+      """
+
+    write_file("all.csv", table)
+    expect run_command("pack all.csv --ignore run -t 0 -o flow.h")
+      == CommandResult { stdout: report }
+    expect run_command("ask flow.h speed=1500.5 pressure=3")
+      == refusal(1, "pressure=3 is outside the table, which goes from 1 to 2")
+  })
+}
+
 fn expect_refused(table: Str, options: Str, message: Str) {
   with_tool(() => {
     write_file("all.csv", table)
@@ -154,6 +191,14 @@ test "a missing cell is refused, even beside a remark that splits in two" with s
   )
 
   expect_refused(table, options, message)
+}
+
+test "a line with an open quote and a bad number is refused for the number" with scenarios {
+  expect_refused(
+    "remark,speed,flow\nok,1000,10\n\"worn,2000,NaN\n",
+    "--ignore remark",
+    "line 3: flow isn't a number: \"NaN\"",
+  )
 }
 
 test "an entry whose ignored first cell is #N/A doesn't vanish" with scenarios {

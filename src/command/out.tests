@@ -96,6 +96,15 @@ test "the input is kept, whether it's named or comes through a pipe" (
   })
 }
 
+test "a named input is kept even if it starts as a header does" with scenarios {
+  with_tool(() => {
+    write_file("t.h", "{signature}\n")
+    expect run_command("pack t.h -t 0.5 -o ./t.h")
+      == refusal(2, "--out is the input, which would be lost")
+    expect read_file("t.h") == "{signature}\n"
+  })
+}
+
 test "--ignore makes no difference to what's kept" (
   places: ExtraPlaces,
   has_commas: Bool,

@@ -96,3 +96,11 @@ test "a table is refused if a later axis of two breakpoints would lose an end" w
     expect read_file("m.h") is none
   })
 }
+
+test "two coordinates that round alike are a repeat" with scenarios {
+  with_tool(() => {
+    expect run_command("pack - -t 0.5 -o t.h", input: "x,v\n0,1\n1,2\n1.0000000001,3\n")
+      == refusal(2, "line 4: line 3 already has x=1, once x is rounded")
+    expect read_file("t.h") is none
+  })
+}
