@@ -1,4 +1,4 @@
-// Ways for the tests to make a Grid.
+// Ways for the tests to make a Sheet or a Grid.
 import random
 import ./allowance { Tolerances }
 import ./grid { Grid }
@@ -6,15 +6,19 @@ import ./number { Places }
 import ./sheet { Sheet }
 
 // The lines may be separated by semicolons.
+pub fn sheet_of(text: Str, ignored: [Text] = []) -> Sheet {
+  var sheet = Sheet(ignored)
+  for line in text.replace(";", "\n").lines() { sheet.add_line(line) }
+  sheet
+}
+
 pub fn grid_of(
   text: Str,
   tolerance: Str,
   places: [(Text, Places)] = [],
   zones: [Text] = [],
 ) -> Grid {
-  var sheet = Sheet()
-  for line in text.replace(";", "\n").lines() { sheet.add_line(line) }
-  Grid.of_sheet(sheet, Tolerances.read(tolerance, zones), Map.of_pairs(copy places))
+  Grid.of_sheet(sheet_of(text), Tolerances.read(tolerance, zones), Map.of_pairs(copy places))
 }
 
 type Length = Int where 1 <= it <= 7

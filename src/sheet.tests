@@ -1,8 +1,4 @@
-fn sheet_of(text: Str, ignored: [Text] = []) -> Sheet {
-  var sheet = Sheet(ignored)
-  for line in text.lines() { sheet.add_line(line) }
-  sheet
-}
+import ./helpers { sheet_of }
 
 fn problem_in(text: Str, ignored: [Text] = []) -> Text {
   _ = sheet_of(text, ignored) catch problem { return problem.message }
@@ -143,7 +139,7 @@ test "with --ignore and a tab between each two names, only a tab separates cells
   expect problem_in("{names}\n1\t\"5\"\tok", ["a"]) == "line 2: v isn't a number: \"\"5\"\""
 }
 
-test "any other table with tabs is split as it was" {
+test "a tab is just a blank without --ignore, or if a space or a comma separates two names" {
   expect sheet_of("x\tv\n1 5\n2\t7").values == numbers("5 7")
   expect sheet_of("x\tflow rate\ta\n1 2 5\tok", ["a"]).names == ["x", "flow", "rate"]
   expect problem_in("x v\ta\n1\t5\tno flow", ["a"]) == "line 2: expected 3 cells, but found more"

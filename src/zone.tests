@@ -1,12 +1,12 @@
+import ./helpers { sheet_of }
+
 fn problem_with(text: Str) -> Text {
   _ = rows_in(text, "x y v; 0 0 1; 0 1 1; 2 0 1; 2 1 1") catch problem { return problem.message }
   "none"
 }
 
-// The lines are separated by semicolons.
 fn rows_in(zone: Str, text: Str) -> List<Int> {
-  var sheet = Sheet()
-  for line in text.split(';') { sheet.add_line(line) }
+  sheet = sheet_of(text)
   area = Area(Zone.read(zone), sheet)
   rows = List.filled_by(sheet.values.size, row => row).filter(row => area.covers(sheet, row))
   expect area.entry_count(sheet) == rows.size
