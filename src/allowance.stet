@@ -1,6 +1,7 @@
 // What each entry is allowed, once -t and the zones that cover it are taken together.
 import ./number { Number, Places, Units }
-import ./sheet { Problem, Sheet }
+import ./problem { Problem }
+import ./sheet { Sheet }
 import ./tolerance { Tolerance }
 import ./zone { Area, Zone }
 

@@ -4,7 +4,8 @@ part proofs/grid
 import ./allowance { Stated, Tolerances }
 import ./axis { Axis, Breakpoints, Column, Ends, entry_at, is_grid_point, points }
 import ./number { Halves, Number, Places, Units, divides }
-import ./sheet { Problem, Sheet, slot }
+import ./problem { Problem }
+import ./sheet { Sheet, slot }
 import ./zone { Area }
 
 // Entries are in order with the last axis changing fastest.

@@ -9,9 +9,10 @@ import ./c_file { Header }
 import ./check
 import ./grid { Grid }
 import ./number { Places }
+import ./problem { Problem }
 import ./question { Refusal }
 import ./report
-import ./sheet { Problem, Sheet }
+import ./sheet { Sheet }
 import ./thinning
 
 // The only thing that's ever saved is a text that has just passed the check.

@@ -3,7 +3,7 @@ import ./axis { Axis }
 import ./grid { rounded_as_packed }
 import ./number { Number }
 import ./packed { Table }
-import ./sheet { Problem }
+import ./problem { Problem }
 
 // The question is outside the table's range.
 pub data Refusal { message: Text }

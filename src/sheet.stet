@@ -6,9 +6,7 @@ part proofs/sheet
 import csv
 import ./axis
 import ./number { Number }
-
-// Something that the user has to mend in the input or the options.
-pub data Problem { message: Text }
+import ./problem { Problem }
 
 // What stands between an entry's cells. With `tabs`, it's a run of blanks that includes a tab.
 type Separator = commas | tabs | blanks

@@ -1,6 +1,7 @@
 // A part of the table with a tolerance of its own, such as speed=1400:1600,pressure=2:4,0.2%.
 import ./number { Number, most_places }
-import ./sheet { Problem, Sheet, slot }
+import ./problem { Problem }
+import ./sheet { Sheet, slot }
 import ./tolerance { Tolerance }
 
 pub data Range { name: Text, low: Number, high: Number }
