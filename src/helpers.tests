@@ -3,14 +3,17 @@ import random
 import ./allowance { Tolerances }
 import ./grid { Grid }
 import ./number { Places }
+import ./parser { Parser }
 import ./sheet { Sheet }
 
 // The lines may be separated by semicolons.
-pub fn sheet_of(text: Str, ignored: [Text] = []) -> Sheet {
-  var sheet = Sheet(ignored)
-  for line in text.replace(";", "\n").lines() { sheet.add_line(line) }
-  sheet
+pub fn parser_after(text: Str, ignored: [Text] = []) -> Parser {
+  var parser = Parser(ignored)
+  for line in text.replace(";", "\n").lines() { parser.add_line(line) }
+  parser
 }
+
+pub fn sheet_of(text: Str, ignored: [Text] = []) -> Sheet { parser_after(text, ignored).sheet }
 
 pub fn grid_of(
   text: Str,

@@ -9,10 +9,10 @@ import ./c_file { Header }
 import ./check
 import ./grid { Grid }
 import ./number { Places }
+import ./parser { Parser }
 import ./problem { Problem }
 import ./question { Refusal }
 import ./report
-import ./sheet { Sheet }
 import ./thinning
 
 // The only thing that's ever saved is a text that has just passed the check.
@@ -28,14 +28,14 @@ claim before io.save(_, bytes) {
       and any Tolerances.read(overall, zones) returned tolerances {
         overall == asked.tolerance
           and zones == asked.zones
-          and last read_sheet(input, _) returned sheet
+          and last parse(input, _) returned parser
           and input == named.path()
-          and sheet.ignored == asked.ignored
+          and parser.ignored == asked.ignored
           and last check.passes(checked, text) returned true
           and bytes == text.bytes
-          and checked.stands_for(sheet, tolerances)
+          and checked.stands_for(parser.sheet, tolerances)
           and Header.read(text) is some(header)
-          and check.keeps_promise(header.table, sheet, tolerances)
+          and check.keeps_promise(header.table, parser.sheet, tolerances)
       }
   }
 }
@@ -45,7 +45,7 @@ claim before io.save(path, _) { last must_keep(path) returned false }
 
 // That finding isn't stale: it was made once all the input had been read, and the header checked.
 claim before io.save(path, _) {
-  (after read_sheet(_, _) returned _ { must_keep(path) returned false })
+  (after parse(_, _) returned _ { must_keep(path) returned false })
     and (after check.passes(_, _) returned _ { must_keep(path) returned false })
 }
 
@@ -94,7 +94,7 @@ data WriteFailed { message: Text }
 
 fn pack(input: Path?, options: Pack) {
   // The file at --out also has to be safe to replace before any input is read.
-  claim before read_sheet(_, _) { must_keep(options.out.path()) returned false }
+  claim before parse(_, _) { must_keep(options.out.path()) returned false }
 
   tolerances = Tolerances.read(options.tolerance, options.zones)
   places = read_places(options.places)
@@ -103,7 +103,7 @@ fn pack(input: Path?, options: Pack) {
   }
 
   refuse_to_lose(options.out.path())
-  grid = Grid.of_sheet(read_sheet(input, options.ignored), tolerances, places)
+  grid = Grid.of_sheet(parse(input, options.ignored).sheet, tolerances, places)
   draft = thinning.thin(grid)
   table = draft.table(grid)
   text = Header {
@@ -180,14 +180,14 @@ fn read_places(choices: [Text]) -> Map<Text, Places> {
   places
 }
 
-fn read_sheet(input: Path?, ignored: [Text]) -> Sheet {
+fn parse(input: Path?, ignored: [Text]) -> Parser {
   // A bad line is never skipped.
-  claim if succeeds { Sheet.add_line never failed }
+  claim if succeeds { Parser.add_line never failed }
   claim if succeeds { result.ignored == ignored }
 
-  var sheet = Sheet(ignored)
-  io.reader_or_stdin(input).each_line(line => sheet.add_line(line))
-  sheet
+  var parser = Parser(ignored)
+  io.reader_or_stdin(input).each_line(line => parser.add_line(line))
+  parser
 }
 
 fn ask(path: Path, coordinates: [Text]) {

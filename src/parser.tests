@@ -1,4 +1,5 @@
-import ./helpers { sheet_of }
+import ./helpers { parser_after, sheet_of }
+import ./number { Number }
 
 fn problem_in(text: Str, ignored: [Text] = []) -> Text {
   _ = sheet_of(text, ignored) catch problem { return problem.message }
@@ -43,16 +44,17 @@ test "bad names are refused" {
 }
 
 test "no lines make it panic" (lines: List<List<u8>>, has_names: Bool) {
-  var sheet = if has_names { sheet_of("x,flow") } else { Sheet() }
+  var parser = if has_names { parser_after("x,flow") } else { Parser() }
   for line in lines {
-    sheet.add_line(line) catch _ { return }
+    parser.add_line(line) catch _ { return }
   }
 }
 
 test "a refused line leaves nothing behind" {
-  var sheet = sheet_of("x,y,flow\n1,2,3")
-  expect sheet.add_line(each("4,5", "4,5,oops", "4,5,6,7")) fails Problem { .. }
-  sheet.add_line("8,2,9")
+  var parser = parser_after("x,y,flow\n1,2,3")
+  expect parser.add_line(each("4,5", "4,5,oops", "4,5,6,7")) fails Problem { .. }
+  parser.add_line("8,2,9")
+  sheet = parser.sheet
   expect sheet.coordinates == [numbers("1 8"), numbers("2")] and sheet.indexes == [0, 0, 1, 0]
   expect sheet.values == numbers("3 9") and sheet.lines == [2, 4]
 }
