@@ -1,4 +1,6 @@
 // An axis of a table, and the arithmetic for interpolating along it.
+part proofs/axis
+
 import ./number { Number, Places, Units }
 
 // What a column of the table measures, and the unit that its integers count. If an axis's
@@ -75,17 +77,6 @@ pub spec fn Axis.above(self, coordinate: Int) -> Int {
   } else {
     @breakpoints[@index_at(coordinate) + 1]
   }
-}
-
-pub proof fn breakpoints_rise(axis: Axis, low: Int, high: Int) {
-  require 0 <= low <= high < axis.breakpoints.size
-  claim low == high or axis.breakpoints[low] < axis.breakpoints[high]
-}
-
-pub proof fn only_one_index(axis: Axis, index: Int, coordinate: Int) {
-  require 0 <= index < axis.breakpoints.size, axis.breakpoints[index] <= coordinate
-  require index + 1 == axis.breakpoints.size or coordinate < axis.breakpoints[index + 1]
-  claim axis.index_at(coordinate) == index
 }
 
 // How far a coordinate is from one breakpoint to the next, in 31 bits.
@@ -187,11 +178,6 @@ pub spec fn points(axes: [Axis], count: Int) -> Int {
   if count == 0 { 1 } else { points(axes, count - 1) * axes[count - 1].breakpoints.size }
 }
 
-pub proof fn points_grow(axes: [Axis], fewer: Int, more: Int) {
-  require 0 <= fewer <= more <= axes.size
-  claim points(axes, fewer) <= points(axes, more)
-}
-
 pub spec fn is_grid_point(axes: [Axis], point: [Int]) -> Bool {
   point.size == axes.size
     and every i, axis in axes { axis.breakpoints[axis.index_at(point[i])] == point[i] }
@@ -208,11 +194,33 @@ pub spec fn entry_at(axes: [Axis], point: [Int], count: Int) -> Int {
   entry_at(axes, point, count - 1) * axis.breakpoints.size + axis.index_at(point[count - 1])
 }
 
-// No two grid points have the same number.
-pub proof fn entries_differ(axes: [Axis], a: [Int], b: [Int], count: Int) {
-  require 0 <= count <= axes.size, is_grid_point(axes, a), is_grid_point(axes, b)
-  require entry_at(axes, a, count) == entry_at(axes, b, count)
-  claim every i in 0..count { a[i] == b[i] }
+// Returns an entry's coordinates.
+pub fn point_of(axes: [Axis], entry: Size) -> List<Int> {
+  // It's the grid point that has this number, so each entry has its own.
+  claim result.size == axes.size
+    and every coordinate in result { coordinate.abs() <= number.max_units }
+  claim if entry < points(axes, axes.size) {
+    is_grid_point(axes, result) and entry_at(axes, result, axes.size) == entry
+  }
 
-  if count > 0 { entries_differ(axes, a, b, count - 1) }
+  var point = List.filled(axes.size, 0), rest = entry
+  for i, axis in reverse axes {
+    invariant point.size == axes.size and rest == leading_entry(axes, entry, i)
+
+    // Each index is a digit of the entry's number, in a base that's its axis's size.
+    invariant every j in i..axes.size {
+      point[j] == axes[j].breakpoints[leading_entry(axes, entry, j + 1) % axes[j].breakpoints.size]
+    }
+
+    point[i] = axis.breakpoints[rest % axis.breakpoints.size]
+    rest /= axis.breakpoints.size
+  }
+
+  proof if entry < points(axes, axes.size) { digits_add_up(axes, entry, point, axes.size) }
+  point
+}
+
+pub fn point_text(axes: [Axis], entry: Size) -> Text {
+  point = point_of(axes, entry)
+  List.filled_by(axes.size, i => "{axes[i].column.name}={axes[i].column.text(point[i])}").join(" ")
 }

@@ -5,9 +5,9 @@ part proofs/check
 
 import parallel
 import ./allowance { Tolerances }
-import ./axis { Axis, entry_at, points }
+import ./axis { Axis, entry_at, point_of, points }
 import ./c_file { Header }
-import ./grid { Grid, entry_of, has_columns_of, has_row_for, point_in, point_of }
+import ./grid { Grid, entry_of, has_columns_of, has_row_for, point_in }
 import ./number
 import ./packed { Table }
 import ./sheet { Sheet }

@@ -1,5 +1,5 @@
 import random
-import ./grid { point_of }
+import ./axis { point_of }
 import ./helpers { Sample, grid_of }
 import ./scaling { Spread }
 

@@ -2,7 +2,9 @@
 part proofs/grid
 
 import ./allowance { Stated, Tolerances }
-import ./axis { Axis, Breakpoints, Column, Ends, entry_at, is_grid_point, points }
+import ./axis {
+  Axis, Breakpoints, Column, Ends, entries_grow, entry_at, is_grid_point, point_text, points,
+}
 import ./number { Halves, Number, Places, Units, divides }
 import ./problem { Problem }
 import ./sheet { Sheet, slot }
@@ -476,35 +478,4 @@ inline fn entry_below(
   }
 
   entry
-}
-
-// Returns an entry's coordinates.
-pub fn point_of(axes: [Axis], entry: Size) -> List<Int> {
-  // It's the grid point that has this number, so each entry has its own.
-  claim result.size == axes.size
-    and every coordinate in result { coordinate.abs() <= number.max_units }
-  claim if entry < points(axes, axes.size) {
-    is_grid_point(axes, result) and entry_at(axes, result, axes.size) == entry
-  }
-
-  var point = List.filled(axes.size, 0), rest = entry
-  for i, axis in reverse axes {
-    invariant point.size == axes.size and rest == leading_entry(axes, entry, i)
-
-    // Each index is a digit of the entry's number, in a base that's its axis's size.
-    invariant every j in i..axes.size {
-      point[j] == axes[j].breakpoints[leading_entry(axes, entry, j + 1) % axes[j].breakpoints.size]
-    }
-
-    point[i] = axis.breakpoints[rest % axis.breakpoints.size]
-    rest /= axis.breakpoints.size
-  }
-
-  proof if entry < points(axes, axes.size) { digits_add_up(axes, entry, point, axes.size) }
-  point
-}
-
-pub fn point_text(axes: [Axis], entry: Size) -> Text {
-  point = point_of(axes, entry)
-  List.filled_by(axes.size, i => "{axes[i].column.name}={axes[i].column.text(point[i])}").join(" ")
 }

@@ -1,8 +1,8 @@
 // Says what was packed, and which entries kept each remaining breakpoint.
-import ./axis { Column }
+import ./axis { Column, point_text }
 import ./c_file
 import ./draft { Draft, Reading }
-import ./grid { Grid, point_text }
+import ./grid { Grid }
 
 pub type Listed = Int where it >= 1
 

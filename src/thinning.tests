@@ -1,4 +1,4 @@
-import ./grid { point_of }
+import ./axis { point_of }
 import ./helpers { Sample, grid_of }
 import ./packed { Table }
 
