@@ -7,8 +7,9 @@ import parallel
 import ./allowance { Tolerances }
 import ./axis { Axis, entry_at, point_of, points }
 import ./c_file { Header }
-import ./grid { Grid, entry_of, has_columns_of, has_row_for, point_in }
+import ./grid { Grid, has_columns_of }
 import ./number
+import ./order { entry_of, has_row_for, point_in }
 import ./packed { Table }
 import ./sheet { Sheet }
 import ./tolerance { Tolerance }

@@ -1,9 +1,5 @@
-import ./helpers { grid_of }
-
-fn problem_in(text: Str, tolerance: Str = "1", places: [(Text, Places)] = []) -> Text {
-  _ = grid_of(text, tolerance, places) catch problem { return problem.message }
-  "none"
-}
+import ./axis { point_text }
+import ./helpers { grid_of, problem_in }
 
 fn Grid.rounded_axes(self) -> List<Text> {
   @axes.filter(axis => axis.column.rounded_from is not none).map(axis => "{axis.column.name}")
@@ -16,18 +12,6 @@ test "entries are put in order, whatever order they came in" {
   expect grid.value.places == 3 and grid.tolerance == :units(500)
   expect grid.values == [2000, 4000, 6001, 8000] and grid.lines == [3, 5, 4, 2]
   expect point_text(grid.axes, 2) == "x=2 y=0.25" and grid.rounded_axes().is_empty()
-}
-
-test "a gap or a repeat is refused" {
-  expect problem_in("x y v; 1 1 0; 1 2 0; 2 2 0").starts_with("no line has x=2 y=1. ")
-  expect problem_in("x y v; 1 1 0; 1 2 0; 2 2 0; 1 2.0 0") == "line 5: line 3 already has x=1 y=2"
-  expect problem_in(each("", "x v")) == "the table has no entries"
-}
-
-test "scattered points are refused without making their grid" {
-  lines = List.filled_by(500, i => "{i} ".repeat(9))
-  expect problem_in("a b c d e f g h v;{lines.join(";")}")
-    .starts_with("no line has a=0 b=0 c=0 d=0 e=0 f=0 g=0 h=1. ")
 }
 
 test "a float's stray digits are rounded off a coordinate" {

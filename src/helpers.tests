@@ -24,6 +24,12 @@ pub fn grid_of(
   Grid.of_sheet(sheet_of(text), Tolerances.read(tolerance, zones), Map.of_pairs(copy places))
 }
 
+// Returns why the table is refused.
+pub fn problem_in(text: Str, tolerance: Str = "1", places: [(Text, Places)] = []) -> Text {
+  _ = grid_of(text, tolerance, places) catch problem { return problem.message }
+  "none"
+}
+
 type Length = Int where 1 <= it <= 7
 pub type Texture = flat | straight | curved | noisy | spiked
 

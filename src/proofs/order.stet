@@ -1,5 +1,5 @@
-// Why the units hold every number, and why each row lands on its own grid point.
-part of grid
+// Why each row lands on its own grid point.
+part of order
 
 proof fn rank_is_index(sheet: Sheet, row: Int, axes: [Axis], ranks: [List<Size>], i: Int) {
   require are_all_ranks(ranks, sheet, axes), 0 <= row < sheet.values.size, 0 <= i < axes.size
@@ -15,7 +15,7 @@ proof fn rank_is_index(sheet: Sheet, row: Int, axes: [Axis], ranks: [List<Size>]
   prove are_ranks(ranks[i], sheet.coordinates[i], axes[i])
 }
 
-proof fn rows_are_on_the_grid(sheet: Sheet, row: Int, axes: [Axis], ranks: [List<Size>]) {
+pub proof fn rows_are_on_the_grid(sheet: Sheet, row: Int, axes: [Axis], ranks: [List<Size>]) {
   require are_all_ranks(ranks, sheet, axes), 0 <= row < sheet.values.size
   claim is_grid_point(axes, point_in(sheet, row, axes))
 }
