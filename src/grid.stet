@@ -262,25 +262,6 @@ fn ends_if_rounded(coordinates: [Number], places: Places) -> Ends? {
   }
 }
 
-// Returns the whole number of units that packing would have rounded a coordinate to. It's none if
-// nothing on this axis was rounded, or the coordinate is outside the original table.
-pub fn rounded_as_packed(axis: Axis, coordinate: Number) -> Int? {
-  claim if result is some(units) {
-    units == coordinate.rounded(axis.column.places)
-      and axis.covers(units)
-      and axis.column.rounded_from is some(ends)
-      and ends.has(coordinate)
-  }
-
-  ends = try axis.column.rounded_from
-  if not ends.has(coordinate) { return none }
-  most = try number.most_places([ends.first, ends.last])
-  units = try coordinate.units_once_rounded(axis.column.places, most)
-
-  // The ends come from a header's comment, which may have been edited.
-  if axis.first() <= units <= axis.last() { units } else { none }
-}
-
 // By default an allowance is at least 100 units, so that the reader's rounding uses little of it.
 fn value_column(
   name: Str,

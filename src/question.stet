@@ -1,6 +1,5 @@
 // Questions from the terminal, such as `speed=1500 pressure=2.5`.
 import ./axis { Axis }
-import ./grid { rounded_as_packed }
 import ./number { Number }
 import ./packed { Table }
 import ./problem { Problem }
@@ -82,26 +81,25 @@ pub fn answer(table: Table, words: [Text]) -> Text fails Problem | Refusal {
 
   prove every i, axis in table.axes { number_on(axis, words) == numbers[i] }
 
-  // Finer units wouldn't help a question that's out of range on another axis, so this comes first.
-  for i, axis in table.axes {
-    invariant every j in 0..i { is_in_range(table.axes[j], numbers[j]) }
+  places = List.filled_by(numbers.size, i => place_on(table.axes[i], numbers[i]))
 
-    if not is_in_range(axis, numbers[i]) { fail refusal(axis, written[i]) }
-  }
+  // Finer units wouldn't help a question that's out of range on another axis, so this comes first.
+  if places.find(:outside) is some(i) { fail refusal(table.axes[i], written[i]) }
 
   prove every axis in table.axes { not is_outside(axis, words) }
 
   // Nor would they help one that's too fine for any units on another axis.
   for i, axis in table.axes {
-    if whole_units(axis, numbers[i]) is none and not could_hold(axis, numbers[i]) {
+    if places[i] is :between_units and not could_hold(axis, numbers[i]) {
       fail too_many_digits(axis, written[i])
     }
   }
 
-  question = List.filled_by(
-    numbers.size,
-    i => whole_units(table.axes[i], numbers[i]) else fail too_fine(table.axes[i], written[i]),
-  )
+  question = List.filled_by(places.size, i => {
+    :at(units) = places[i] else fail too_fine(table.axes[i], written[i])
+    units
+  })
+
   prove every i, axis in table.axes { question.get(i) == units_on(axis, words) }
 
   prove every i, axis in table.axes { axis.covers(question[i]) }
@@ -120,32 +118,45 @@ fn coordinate_on(axis: Axis, words: [Text]) -> Str? {
   none
 }
 
-fn is_in_range(axis: Axis, coordinate: Number) -> Bool {
-  claim result == not is_out_of_range(axis, coordinate)
-  claim if result {
-    coordinate.fits(axis.column.places) or rounded_as_packed(axis, coordinate) is not none
-  }
+// Where a coordinate falls, as the reader counts its axis.
+type Place = outside | between_units | at(Int)
 
-  claim if result and units_of(axis, coordinate) is some(units) { axis.covers(units) }
+fn place_on(axis: Axis, coordinate: Number) -> Place {
+  claim (result is :outside) == is_out_of_range(axis, coordinate)
+  claim if result is :between_units { units_of(axis, coordinate) is none }
+  claim if result is :at(units) { units_of(axis, coordinate) == units and axis.covers(units) }
 
-  if rounded_as_packed(axis, coordinate) is not none { return true }
-  low = coordinate.units(axis.column.places, :floor) else return false
-  high = coordinate.units(axis.column.places, :ceiling) else return false
+  // A coordinate is only rounded as packing did, since any more would answer another question.
+  if rounded_as_packed(axis, coordinate) is some(units) { return :at(units) }
+  low = coordinate.units(axis.column.places, :floor) else return :outside
+  high = coordinate.units(axis.column.places, :ceiling) else return :outside
   if axis.column.rounded_from is some(ends) and not ends.has(coordinate) {
     // Firmware asks about an original end by its rounded one, which may lie outside it.
-    return low == high and (low == axis.first() or low == axis.last())
+    is_rounded_end = low == high and (low == axis.first() or low == axis.last())
+    return if is_rounded_end { :at(low) } else { :outside }
   }
 
-  axis.first() <= low and high <= axis.last()
+  if low < axis.first() or high > axis.last() { return :outside }
+  if low == high { :at(low) } else { :between_units }
 }
 
-// A coordinate is only rounded as packing did, since any more would answer another question.
-fn whole_units(axis: Axis, coordinate: Number) -> Int? {
-  claim if is_in_range(axis, coordinate) { result == units_of(axis, coordinate) }
+// Returns the whole number of units that packing would have rounded a coordinate to. It's none if
+// nothing on this axis was rounded, or the coordinate is outside the original table.
+fn rounded_as_packed(axis: Axis, coordinate: Number) -> Int? {
+  claim if result is some(units) {
+    units == coordinate.rounded(axis.column.places)
+      and axis.covers(units)
+      and axis.column.rounded_from is some(ends)
+      and ends.has(coordinate)
+  }
 
-  if rounded_as_packed(axis, coordinate) is some(units) { return units }
-  low = try coordinate.units(axis.column.places, :floor)
-  if coordinate.units(axis.column.places, :ceiling) == low { low } else { none }
+  ends = try axis.column.rounded_from
+  if not ends.has(coordinate) { return none }
+  most = try number.most_places([ends.first, ends.last])
+  units = try coordinate.units_once_rounded(axis.column.places, most)
+
+  // The ends come from a header's comment, which may have been edited.
+  if axis.first() <= units <= axis.last() { units } else { none }
 }
 
 // Whether some --places would let the reader be asked about a coordinate that's in range. On a
