@@ -1,9 +1,10 @@
 // The original table, with its entries in order and its numbers in the reader's integer units.
 import ./allowance { Stated, Tolerances }
-import ./axis { Axis, Column, Ends, is_grid_point }
+import ./axis { Axis, Column, is_grid_point }
 import ./number { Halves, Number, Places, Units, divides }
 import ./order { are_ranks, entry_of, has_no_gap, has_no_repeat, point_in }
 import ./problem { Problem }
+import ./rounding
 import ./sheet { Sheet, slot }
 import ./zone { Area }
 
@@ -105,7 +106,7 @@ pub fn Grid.of_sheet(sheet: Sheet, tolerances: Tolerances, places: Map<Text, Pla
     order.rows_are_on_the_grid(sheet, row, axes, ranks)
   }
 
-  for i, axis in axes { refuse_moved_ends(axis, sheet.coordinates[i]) }
+  for i, axis in axes { rounding.refuse_moved_ends(axis, sheet.coordinates[i]) }
 
   (allowances, stated) = allowances_for(sheet, rows, tolerances, areas, value.places)
   grid = Grid {
@@ -175,26 +176,6 @@ fn refuse_unreachable_entries(grid: Grid) fails Problem {
   }
 }
 
-// Rounding an end changes which questions are refused. That can't be helped for one such as a
-// third, so it may move by a thousandth of the step to its neighbor.
-fn refuse_moved_ends(axis: Axis, coordinates: [Number]) fails Problem {
-  (column, count) = (axis.column, axis.breakpoints.size)
-  if count == 1 { return }
-  for (end, neighbor) in [
-    (axis.first(), axis.breakpoints[1]),
-    (axis.last(), axis.breakpoints[count - 2]),
-  ] {
-    for coordinate in coordinates {
-      if coordinate.thousandths_off(column.places) > (neighbor - end).abs()
-          and coordinate.units(column.places, :half_even) == end {
-        fail Problem {
-          message: "{column.name}={coordinate.text()} is an end of the range, but beside the largest {column.name}, the reader's nine digits would move it to {column.text(end)}",
-        }
-      }
-    }
-  }
-}
-
 // Whether these places lose nothing but digits beyond the ninth of the largest coordinate.
 pub spec fn keeps_nine_digits(coordinates: [Number], places: Int) -> Bool {
   coordinates.all(coordinate => coordinate.sign() == 0) or any most: Places {
@@ -251,15 +232,7 @@ fn axis_column(name: Str, coordinates: [Number], chosen: Places?) -> Column fail
     number.zeros_can_go(coordinate, most, most - places)
   }
 
-  Column { name, places, rounded_from: ends_if_rounded(coordinates, places) }
-}
-
-fn ends_if_rounded(coordinates: [Number], places: Places) -> Ends? {
-  if coordinates.all(each_one => each_one.thousandths_off(places) == 0) { return none }
-  Ends {
-    first: try coordinates.min_by(each_one => each_one.sort_key()),
-    last: try coordinates.max_by(each_one => each_one.sort_key()),
-  }
+  Column { name, places, rounded_from: rounding.original_ends(coordinates, most) }
 }
 
 // By default an allowance is at least 100 units, so that the reader's rounding uses little of it.

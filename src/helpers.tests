@@ -30,6 +30,10 @@ pub fn problem_in(text: Str, tolerance: Str = "1", places: [(Text, Places)] = []
   "none"
 }
 
+pub fn rounded_axes(grid: Grid) -> List<Text> {
+  grid.axes.filter(axis => axis.column.rounded_from is not none).map(axis => "{axis.column.name}")
+}
+
 type Length = Int where 1 <= it <= 7
 pub type Texture = flat | straight | curved | noisy | spiked
 

@@ -285,6 +285,14 @@ pub fn Number.units_or_beyond(self, places: Places, rounding: Round) -> Int {
   @units(places, rounding) else @sign() * (max_units + 1)
 }
 
+pub fn Number.is_whole(self, places: Places) -> Bool {
+  claim result == (@floor(places) == @ceiling(places))
+
+  extra = -(@exponent + places)
+  proof if extra > max_digits { pow10_grows(max_digits, extra) }
+  extra <= 0 or @digits == 0 or (extra <= max_digits and @digits % powers_of_ten[extra] == 0)
+}
+
 pub fn Number.halves(self, places: Places) -> Halves? {
   claim (result is not none) == @fits(places)
   claim if result is some(halves) { halves == @floor(places) + @ceiling(places) }

@@ -26,6 +26,11 @@ test "a number is counted in units" {
   expect number(each("1000000001", "-1e10", "1e300")).units(0, :floor) is none
 }
 
+test "a number is whole in a unit that holds all of its digits" {
+  expect number(each("0", "1200", "-1e300")).is_whole(-2) and number("-2.5").is_whole(1)
+  expect not number(each("1250", "-2.5", "1e-300")).is_whole(-2)
+}
+
 test "a value between two units is odd, however slightly it's off" {
   expect number("2.5").halves(1) == 50
   expect number(each("2.55", "2.5000000000000000000000001", "2.5999999999999999999999")).halves(1)

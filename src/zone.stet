@@ -1,6 +1,7 @@
 // A part of the table with a tolerance of its own, such as speed=1400:1600,pressure=2:4,0.2%.
 import ./number { Number, most_places }
 import ./problem { Problem }
+import ./rounding
 import ./sheet { Sheet, slot }
 import ./tolerance { Tolerance }
 
@@ -94,8 +95,7 @@ fn Range.marks(self, coordinates: [Number]) -> List<Bool> {
   claim every k, coordinate in coordinates { result[k] == @has(coordinates, coordinate) }
 
   places = most_places(coordinates) else 0
-  is_rounded =
-    coordinates.any(each_one => each_one.units(places, :floor) != each_one.units(places, :ceiling))
+  is_rounded = rounding.is_rounded(coordinates, places)
   low = @low.units_or_beyond(places, if is_rounded { :half_even } else { :ceiling })
   high = @high.units_or_beyond(places, if is_rounded { :half_even } else { :floor })
   coordinates.map(each_one => low <= (each_one.units(places, :half_even) else never) <= high)
