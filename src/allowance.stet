@@ -1,5 +1,5 @@
 // What each entry is allowed, once -t and the zones that cover it are taken together.
-import ./number { Number, Places, Units }
+import ./number { Number, Places }
 import ./problem { Problem }
 import ./sheet { Sheet }
 import ./tolerance { Tolerance }
@@ -7,12 +7,17 @@ import ./zone { Area, Zone }
 
 pub data Tolerances { overall: Tolerance, zones: List<Zone> }
 
-// How the header and the report give the tolerances. A plain amount is given in the answer's units.
-pub type Stated = units(Units) | typed(Tolerances)
+// How many units an answer may be off by. Thinning reads this at each entry many times over, so a
+// plain amount, which has no percentage and no zone, is stored once.
+pub type Allowances =
+  | same(Amount)
+  | each(own: List<u32>, overall: Tolerance, zones: List<CountedZone>)
 
-pub fn Stated.zones(self) -> [Zone] {
-  if self is :typed(typed) { typed.zones } else { [] }
-}
+// A plain amount in the answer's units, which hold it to nine digits.
+pub type Amount = u32 where it <= number.max_units
+
+// A zone, and how many entries it covers.
+pub data CountedZone { zone: Zone, entries: Size }
 
 pub fn Tolerances.read(overall: Str, zones: [Text]) -> Tolerances fails Problem {
   claim if succeeds {
@@ -35,10 +40,14 @@ pub fn Tolerances.plain_amount(self) -> Number? {
   if @zones.is_empty() { @overall.plain_amount() } else { none }
 }
 
-pub spec fn Tolerances.are_stated_as(self, stated: Stated, places: Places) -> Bool {
-  match stated {
-    :units(units) => @plain_amount() is some(amount) and units == amount.floor(places)
-    :typed(typed) => @plain_amount() is none and typed == self
+// Whether the allowances record these tolerances, for the header and the report to quote.
+pub spec fn Tolerances.are_stated_in(self, allowances: Allowances, places: Places) -> Bool {
+  match allowances {
+    :same(units) => @plain_amount() is some(amount) and units == amount.floor(places)
+    :each(_, overall, zones) => @plain_amount() is none
+      and overall == @overall
+      and zones.size == @zones.size
+      and every i, counted in zones { counted.zone == @zones[i] }
   }
 }
 

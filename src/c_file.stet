@@ -2,7 +2,7 @@
 //
 // The reader in reader.c.in does what `packed.Table.lookup` does, step for step, so a change to
 // one needs the same change to the other.
-import ./allowance { Stated, Tolerances }
+import ./allowance { Allowances, Tolerances }
 import ./axis { Axis, Breakpoints, Column, Ends }
 import ./number { Number, Places, Units }
 import ./packed { Bits, Scale, Table }
@@ -17,7 +17,19 @@ const tolerance_line = "//     -t "
 const zone_line = "//     --zone "
 
 // Each name in the file starts with the prefix.
-pub data Header { prefix: Text, tolerance: Stated, table: Table }
+pub data Header { prefix: Text, accuracy: Accuracy, table: Table }
+
+// How close the header's comment says that the answers are. It gives a plain amount in the answer's
+// units, and anything else as it was typed.
+pub type Accuracy = units(Units) | typed(Tolerances)
+
+pub fn Accuracy.of_allowances(allowances: Allowances) -> Accuracy {
+  match allowances {
+    :same(units) => :units(units)
+    :each(_, overall, zones) =>
+      :typed(Tolerances { overall, zones: zones.map(counted => counted.zone) })
+  }
+}
 
 // Makes a C name from the file's name up to its last dot, as "Pump 7.5.h" gives pump_7_5.
 pub fn prefix_for(path: Str) -> Text {
@@ -113,7 +125,7 @@ fn Header.introduction(self) -> Text {
   }
 
   text.add("//   *answer is {describe(@table.value)} ")
-  match @tolerance {
+  match @accuracy {
     :units(units) => text.add("(within {units} at each original grid point)\n")
     :typed(typed) => {
       text.add("(within the following at each original grid point)\n")
@@ -168,11 +180,11 @@ pub fn Header.read(text: Str) -> Header? {
   if not packed.fills(axes, cells, scale.bits) { return none }
   table = Table { axes, value: try read_column(answer_line), scale, cells }
 
-  header = Header { prefix, tolerance: try read_stated(after_name, lines), table }
+  header = Header { prefix, accuracy: try read_accuracy(after_name, lines), table }
   if header.text() == text { header } else { none }
 }
 
-fn read_stated(after_name: Str, lines: [Str]) -> Stated? {
+fn read_accuracy(after_name: Str, lines: [Str]) -> Accuracy? {
   if integer_between(after_name, "(within ", " ") is some(units) {
     return :units(try Units.of(units))
   }

@@ -8,7 +8,7 @@ fn sample(name: Str = "speed", places: number.Places = 1) -> Header {
   cells = packed.pack_codes([0, 1, 7, 2, 5, 6], 3)
   Header {
     prefix: "pump",
-    tolerance: :units(5),
+    accuracy: :units(5),
     table: Table { axes, value: Column { name, places: 2 }, scale, cells },
   }
 }
@@ -39,7 +39,7 @@ test "a header reads back, whatever its columns are called" {
 
 test "a header gives a percentage and each zone as they were typed, and reads back" {
   typed = Tolerances.read("1.0%+5e-2", ["heat=-4:0.0,speed=1:2,0.2%", "\"a\" \\=0:1,3"])
-  header = Header { ..sample(), tolerance: :typed(typed) }
+  header = Header { ..sample(), accuracy: :typed(typed) }
   expect header.text()
     .contains("0.01 (within the following at each original grid point)\n//     -t 1.0%+5e-2\n")
   expect header.text()

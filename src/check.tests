@@ -1,8 +1,13 @@
 import ./axis { Column }
-import ./helpers { grid_of }
+import ./c_file { Accuracy }
+import ./helpers { grid_of, with_allowances }
 import ./number { Places, Units }
 import ./packed { Scale }
 import ./thinning
+
+fn header_text(grid: Grid, table: Table) -> Text {
+  Header { prefix: "t", accuracy: Accuracy.of_allowances(grid.allowances), table }.text()
+}
 
 // The table is in hundredths, like the answers for a tolerance of 1.
 fn passes_with(original: Str, breakpoints: List<Units>, codes: [u32]) -> Bool {
@@ -14,7 +19,7 @@ fn passes_with(original: Str, breakpoints: List<Units>, codes: [u32]) -> Bool {
     cells: packed.pack_codes(codes, 10),
   }
 
-  passes(grid, Header { prefix: "t", tolerance: grid.tolerance, table }.text())
+  passes(grid, header_text(grid, table))
 }
 
 test "an entry may be off by exactly the tolerance, and no more" {
@@ -39,7 +44,7 @@ expect not passes(grid_of("x v; 0 0", "1"), "")
 fn expect_refused_or_passes(text: Str, tolerance: Str, places: [(Text, Places)] = []) {
   grid = grid_of(text, tolerance, places) catch _ { return }
   table = thinning.thin(grid).table(grid)
-  expect passes(grid, Header { prefix: "t", tolerance: grid.tolerance, table }.text())
+  expect passes(grid, header_text(grid, table))
 }
 
 test "any table that's accepted is packed into one that passes" (
@@ -74,6 +79,6 @@ test "a table in other units fails, even if its integers are right" {
 test "each entry is checked against its own allowance" {
   plain = grid_of("x v; 0 0; 1 1; 2 0", "1")
   table = thinning.thin(plain).table(plain)
-  expect is_faithful(Grid { ..plain, allowances: :each([0, 100, 0]) }, table)
-  expect not is_faithful(Grid { ..plain, allowances: :each([100, 99, 100]) }, table)
+  expect is_faithful(with_allowances(plain, [0, 100, 0]), table)
+  expect not is_faithful(with_allowances(plain, [100, 99, 100]), table)
 }

@@ -274,7 +274,7 @@ fn Draft.walk(
     // Matching once for the whole row keeps that out of the hottest loop.
     return match grid.allowances {
       :same(allowance) => @walk_row(grid, ruler, first, heights, _ => allowance, test)
-      :each(own) => @walk_row(grid, ruler, first, heights, entry => own[entry], test)
+      :each(own, _, _) => @walk_row(grid, ruler, first, heights, entry => own[entry], test)
     }
   }
 

@@ -1,5 +1,5 @@
 // The original table, with its entries in order and its numbers in the reader's integer units.
-import ./allowance { Stated, Tolerances }
+import ./allowance { Allowances, CountedZone, Tolerances }
 import ./axis { Axis, Column, is_grid_point }
 import ./number { Halves, Number, Places, Units, divides }
 import ./order { are_ranks, entry_of, has_no_gap, has_no_repeat, point_in }
@@ -15,32 +15,25 @@ pub data Grid {
   values: List<Halves>,
   lines: List<Size>,  // Where each entry was in the input.
   allowances: Allowances,
-  tolerance: Stated,
-  zone_sizes: List<Size>,  // How many entries each zone covers.
 }
   where 0 < axes.size <= axis.max_points,
     axis.point_count(axes) == values.size,
     lines.size == values.size,
-    if allowances is :each(own) { own.size == values.size } else { true },
-    zone_sizes.size == tolerance.zones().size
-
-// How many units an answer may be off by. Thinning reads this at each entry many times over, so one
-// that's the same everywhere is stored once.
-pub type Allowances = same(u32) | each(List<u32>)
+    if allowances is :each(own, _, _) { own.size == values.size } else { true }
 
 pub inline fn Grid.allowance(self, entry: Size) -> u32 {
   proved require entry < @values.size
 
   match @allowances {
     :same(allowance) => allowance
-    :each(own) => own[entry]
+    :each(own, _, _) => own[entry]
   }
 }
 
 pub fn Grid.tightest_allowance(self) -> u32 {
   match @allowances {
     :same(allowance) => allowance
-    :each(own) => own.min() else never
+    :each(own, _, _) => own.min() else never
   }
 }
 
@@ -58,7 +51,7 @@ pub spec fn has_columns_of(sheet: Sheet, axes: [Axis], value: Column) -> Bool {
 pub spec fn Grid.stands_for(self, sheet: Sheet, tolerances: Tolerances) -> Bool {
   places = @value.places
   has_columns_of(sheet, @axes, @value)
-    and tolerances.are_stated_as(@tolerance, places)
+    and tolerances.are_stated_in(@allowances, places)
     and every row, value in sheet.values {
       entry = entry_of(sheet, row, @axes)
       is_grid_point(@axes, point_in(sheet, row, @axes))
@@ -108,15 +101,13 @@ pub fn Grid.of_sheet(sheet: Sheet, tolerances: Tolerances, places: Map<Text, Pla
 
   for i, axis in axes { rounding.refuse_moved_ends(axis, sheet.coordinates[i]) }
 
-  (allowances, stated) = allowances_for(sheet, rows, tolerances, areas, value.places)
+  allowances = allowances_for(sheet, rows, tolerances, areas, value.places)
   grid = Grid {
     axes,
     value,
     values: rows.map(row => sheet.values[row].halves(value.places) else never),
     lines: rows.map(row => sheet.lines[row]),
     allowances,
-    tolerance: stated,
-    zone_sizes: areas.map(area => area.entry_count(sheet)),
   }
 
   prove every row in 0..sheet.values.size {
@@ -127,22 +118,22 @@ pub fn Grid.of_sheet(sheet: Sheet, tolerances: Tolerances, places: Map<Text, Pla
   grid
 }
 
-// Returns the allowances of these rows, and how to state them.
+// Returns the allowances of these rows.
 fn allowances_for(
   sheet: Sheet,
   rows: [u32],
   tolerances: Tolerances,
   areas: [Area],
   places: Places,
-) -> (Allowances, Stated) {
+) -> Allowances {
   proved require tolerances.has_areas(areas, sheet), every row in rows { row < sheet.values.size }
   proved require if tolerances.plain_amount() is some(amount) { amount.fits(places) }
-  claim tolerances.are_stated_as(result.1, places)
-  claim match result.0 {
+  claim tolerances.are_stated_in(result, places)
+  claim match result {
     :same(allowance) => every row in 0..sheet.values.size {
       tolerances.gives(allowance, sheet, row, places)
     }
-    :each(own) => own.size == rows.size
+    :each(own, _, _) => own.size == rows.size
       and every entry, row in rows { tolerances.gives(own[entry], sheet, row, places) }
   }
 
@@ -154,19 +145,23 @@ fn allowances_for(
       number.margin_of_an_amount(sheet.values[row], amount, places)
     }
 
-    return (:same(u32(units)), :units(units))
+    return :same(u32(units))
   }
 
-  (:each(rows.map(row => tolerances.allowance(areas, sheet, row, places))), :typed(tolerances))
+  :each(
+    rows.map(row => tolerances.allowance(areas, sheet, row, places)),
+    tolerances.overall,
+    areas.map(area => CountedZone { zone: area.zone, entries: area.entry_count(sheet) }),
+  )
 }
 
 // No answer is exactly a value that lies between two units.
 fn refuse_unreachable_entries(grid: Grid) fails Problem {
   for entry, halves in grid.values {
     if grid.allowance(entry) == 0 and halves % 2 != 0 {
-      advice = match grid.tolerance {
-        :units(_) => "so the tolerance has to be at least that"
-        :typed(_) => "and its allowance comes to 0. Add an amount of at least that unit to each tolerance that covers it"
+      advice = match grid.allowances {
+        :same(_) => "so the tolerance has to be at least that"
+        :each(_, _, _) => "and its allowance comes to 0. Add an amount of at least that unit to each tolerance that covers it"
       }
 
       fail Problem {

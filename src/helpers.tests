@@ -5,6 +5,7 @@ import ./grid { Grid }
 import ./number { Places }
 import ./parser { Parser }
 import ./sheet { Sheet }
+import ./tolerance { Tolerance }
 
 // The lines may be separated by semicolons.
 pub fn parser_after(text: Str, ignored: [Text] = []) -> Parser {
@@ -22,6 +23,12 @@ pub fn grid_of(
   zones: [Text] = [],
 ) -> Grid {
   Grid.of_sheet(sheet_of(text), Tolerances.read(tolerance, zones), Map.of_pairs(copy places))
+}
+
+// Gives each entry an allowance of its own, which no tolerance need account for.
+pub fn with_allowances(grid: Grid, own: [u32]) -> Grid {
+  overall = Tolerance.read("0%") else panic("a tolerance")
+  Grid { ..grid, allowances: :each(own, overall, []) }
 }
 
 // Returns why the table is refused.

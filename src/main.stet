@@ -5,7 +5,7 @@ import cli
 import io
 import system
 import ./allowance { Tolerances }
-import ./c_file { Header }
+import ./c_file { Accuracy, Header }
 import ./check
 import ./grid { Grid }
 import ./number { Places }
@@ -108,7 +108,7 @@ fn pack(input: Path?, options: Pack) {
   table = draft.table(grid)
   text = Header {
     prefix: c_file.prefix_for(options.out.text()),
-    tolerance: grid.tolerance,
+    accuracy: Accuracy.of_allowances(grid.allowances),
     table,
   }.text()
 

@@ -76,9 +76,9 @@ fn summary(grid: Grid, draft: Draft) -> Text {
   value = grid.value
   sizes = table.axes.map(axis => "{axis.breakpoints.size}").join(" x ")
   cells = if sizes == "1" { "1 cell" } else { "{sizes} cells" }
-  within = match grid.tolerance {
-    :units(units) => value.text(units)
-    :typed(typed) => typed.overall.text
+  within = match grid.allowances {
+    :same(units) => value.text(units)
+    :each(_, overall, _) => overall.text
   }
 
   var text = """
@@ -88,9 +88,11 @@ fn summary(grid: Grid, draft: Draft) -> Text {
 
     """
 
-  for i, zone in grid.tolerance.zones() {
-    entries = grid.zone_sizes[i].with_noun("entry", "entries")
-    text.add("In the zone {zone.place}, it answered {entries} within {zone.tolerance.text}.\n")
+  if grid.allowances is :each(_, _, zones) {
+    for counted in zones {
+      (zone, entries) = (counted.zone, counted.entries.with_noun("entry", "entries"))
+      text.add("In the zone {zone.place}, it answered {entries} within {zone.tolerance.text}.\n")
+    }
   }
 
   for axis in grid.axes {
@@ -111,7 +113,7 @@ fn reason_text(grid: Grid, reason: Reason) -> Text {
     text.add("    line {miss.line}, {point_text(grid.axes, miss.entry)}: ")
     text.add("{halves_text(grid.value, miss.value)} would read {grid.value.text(miss.answer)}, ")
     text.add("off by {halves_text(grid.value, miss.error())}")
-    if grid.tolerance is :typed(_) { text.add(", allowed {grid.value.text(miss.allowance)}") }
+    if grid.allowances is not :same(_) { text.add(", allowed {grid.value.text(miss.allowance)}") }
     text.add("\n")
   }
 

@@ -1,5 +1,5 @@
 import ./axis { point_of }
-import ./helpers { Sample, grid_of }
+import ./helpers { Sample, grid_of, with_allowances }
 import ./packed { Table }
 
 fn breakpoints_left(text: Str, tolerance: Str) -> List<List<Int>> {
@@ -116,8 +116,8 @@ test "a wide scale stays if its rounding passes where the survivors' exact value
 test "each entry is held to its own allowance" {
   plain = grid_of("x v; 0 0; 1 1; 2 0; 3 1; 4 0", "1", [("v", 0)])
   expect thin(plain).kept(0) == [0, 4]
-  expect thin(Grid { ..plain, allowances: :each([1, 1, 1, 0, 1]) }).kept(0) == [0, 3, 4]
-  expect thin(Grid { ..plain, allowances: :each([1, 0, 1, 1, 1]) }).kept(0) == [0, 1, 4]
+  expect thin(with_allowances(plain, [1, 1, 1, 0, 1])).kept(0) == [0, 3, 4]
+  expect thin(with_allowances(plain, [1, 0, 1, 1, 1])).kept(0) == [0, 1, 4]
 }
 
 test "an entry that's held exactly doesn't make every code exact" {
