@@ -86,23 +86,3 @@ pub fn Tolerances.allowance(self, areas: [Area], sheet: Sheet, row: Size, places
 
   smallest
 }
-
-// Returns the fewest places, from 0 up, that make each allowance above 0 at least 100 units, and
-// hold exactly each value whose allowance is 0.
-pub fn Tolerances.places_wanted(self, areas: [Area], sheet: Sheet) -> Places {
-  proved require @has_areas(areas, sheet)
-
-  var places: Places = 0
-  for row, value in sheet.values {
-    if @overall.holds_exactly(value)
-        or areas.any(area => area.zone.tolerance.holds_exactly(value) and area.covers(sheet, row)) {
-      places = max(places, value.places_needed())
-    } else {
-      while places < number.max_places and @allowance(areas, sheet, row, places) < 100 {
-        places += 1
-      }
-    }
-  }
-
-  places
-}

@@ -1,11 +1,12 @@
 // The original table, with its entries in order and its numbers in the reader's integer units.
 import ./allowance { Allowances, CountedZone, Tolerances }
 import ./axis { Axis, Column, is_grid_point }
-import ./number { Halves, Number, Places, Units, divides }
+import ./number { Halves, Places }
 import ./order { are_ranks, entry_of, has_no_gap, has_no_repeat, point_in }
 import ./problem { Problem }
 import ./rounding
 import ./sheet { Sheet, slot }
+import ./units { keeps_nine_digits }
 import ./zone { Area }
 
 // Entries are in order with the last axis changing fastest.
@@ -84,7 +85,7 @@ pub fn Grid.of_sheet(sheet: Sheet, tolerances: Tolerances, places: Map<Text, Pla
         and are_ranks(ranks[j], sheet.coordinates[j], axis)
     }
 
-    column = axis_column(sheet.names[i], coordinates, places.get(sheet.names[i]))
+    column = units.axis_column(sheet.names[i], coordinates, places.get(sheet.names[i]))
     prove sheet.indexes[slot(0, i, sheet.coordinates.size)] < coordinates.size
     (axis, own_ranks) = order.axis_through(column, coordinates)
     ranks.push(own_ranks)
@@ -93,7 +94,7 @@ pub fn Grid.of_sheet(sheet: Sheet, tolerances: Tolerances, places: Map<Text, Pla
 
   name = sheet.names[axes.size]
   areas = tolerances.zones.map(zone => Area(zone, sheet))
-  value = value_column(name, sheet, tolerances, areas, places.get(name))
+  value = units.value_column(name, sheet, tolerances, areas, places.get(name))
   rows = order.rows_in_order(sheet, axes, ranks)
   prove every row in 0..sheet.values.size { is_grid_point(axes, point_in(sheet, row, axes)) } by {
     order.rows_are_on_the_grid(sheet, row, axes, ranks)
@@ -138,14 +139,14 @@ fn allowances_for(
   }
 
   if tolerances.plain_amount() is some(amount) {
-    units = amount.units(places, :floor) else never
+    whole = amount.units(places, :floor) else never
     prove every row in 0..sheet.values.size {
-      tolerances.gives(u32(units), sheet, row, places)
+      tolerances.gives(u32(whole), sheet, row, places)
     } by {
       number.margin_of_an_amount(sheet.values[row], amount, places)
     }
 
-    return :same(u32(units))
+    return :same(u32(whole))
   }
 
   :each(
@@ -169,102 +170,4 @@ fn refuse_unreachable_entries(grid: Grid) fails Problem {
       }
     }
   }
-}
-
-// Whether these places lose nothing but digits beyond the ninth of the largest coordinate.
-pub spec fn keeps_nine_digits(coordinates: [Number], places: Int) -> Bool {
-  coordinates.all(coordinate => coordinate.sign() == 0) or any most: Places {
-    places <= most
-      and coordinates.any(coordinate => coordinate.rounded(most).abs() >= 100_000_000)
-      and every coordinate in coordinates {
-        coordinate.rounded(places) * pow10(most - places) == coordinate.rounded(most)
-      }
-  }
-}
-
-// By default an axis has the fewest places that its coordinates need, once they're cut to nine
-// digits. So 0.30000000000000004 needs one.
-fn axis_column(name: Str, coordinates: [Number], chosen: Places?) -> Column fails Problem {
-  claim if succeeds {
-    result.name == name and (chosen is none or result.places == chosen)
-  }
-
-  claim if succeeds {
-    every coordinate in coordinates { coordinate.fits(result.places) }
-  }
-
-  claim if succeeds { keeps_nine_digits(coordinates, result.places) }
-  claim if chosen is none { succeeds }
-
-  most = number.most_places(coordinates) else return Column { name, places: chosen else 0 }
-  var common = 0
-  for i, coordinate in coordinates {
-    invariant every j in 0..i { divides(common, coordinates[j].rounded(most)) }
-
-    common = common.gcd((coordinate.units(most, :half_even) else never).abs())
-  }
-
-  spec divisor = common
-  var fewest = most
-  while common % 10 == 0 {
-    invariant fewest <= most and common >= 1 and common * pow10(most - fewest) == divisor
-
-    common /= 10
-    fewest -= 1
-  }
-
-  places = chosen else min(max(fewest, 0), most)
-  if places < fewest or places > most {
-    fail Problem {
-      message: "--places: {name} needs at least {fewest}, and can have at most {most}",
-    }
-  }
-
-  proof pow10_of_sum(most - places, places - fewest)
-  prove every coordinate in coordinates {
-    coordinate.rounded(places) * pow10(most - places) == coordinate.rounded(most)
-  } by {
-    number.zeros_can_go(coordinate, most, most - places)
-  }
-
-  Column { name, places, rounded_from: rounding.original_ends(coordinates, most) }
-}
-
-// By default an allowance is at least 100 units, so that the reader's rounding uses little of it.
-fn value_column(
-  name: Str,
-  sheet: Sheet,
-  tolerances: Tolerances,
-  areas: [Area],
-  chosen: Places?,
-) -> Column fails Problem {
-  proved require tolerances.has_areas(areas, sheet)
-  claim if succeeds {
-    result.name == name and (chosen is none or result.places == chosen)
-  }
-
-  claim if succeeds {
-    every value in sheet.values { value.fits(result.places) }
-  }
-
-  claim if succeeds and tolerances.plain_amount() is some(amount) { amount.fits(result.places) }
-
-  claim if chosen is none { succeeds }
-
-  // A plain amount is stated in the answer's units, so they have to hold it too.
-  plain = tolerances.plain_amount()
-  wanted = if plain is some(amount) and amount.places_allowed() is some(nine_digits) {
-    max(nine_digits - 6, amount.places_needed())
-  } else {
-    tolerances.places_wanted(areas, sheet)
-  }
-
-  most =
-    number.fewer(number.most_places(sheet.values), plain?.places_allowed()) else number.max_places
-  places = chosen else min(max(wanted, 0), most)
-  if places > most {
-    fail Problem { message: "--places: {name} can have at most {most}" }
-  }
-
-  Column { name, places }
 }

@@ -31,6 +31,11 @@ pub fn with_allowances(grid: Grid, own: [u32]) -> Grid {
   Grid { ..grid, allowances: :each(own, overall, []) }
 }
 
+pub fn own_allowances(grid: Grid) -> [u32] {
+  :each(own, _, _) = grid.allowances else panic("it has a percentage or a zone")
+  own
+}
+
 // Returns why the table is refused.
 pub fn problem_in(text: Str, tolerance: Str = "1", places: [(Text, Places)] = []) -> Text {
   _ = grid_of(text, tolerance, places) catch problem { return problem.message }

@@ -489,7 +489,7 @@ pub fn most_places(numbers: [Number]) -> Places? {
 }
 
 // Returns the lower of two limits, where none is no limit.
-pub fn fewer(a: Places?, b: Places?) -> Places? {
+fn fewer(a: Places?, b: Places?) -> Places? {
   limit = b else return a
   min(a else limit, limit)
 }
