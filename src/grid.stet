@@ -1,5 +1,5 @@
 // The original table, with its entries in order and its numbers in the reader's integer units.
-import ./allowance { Allowances, CountedZone, Tolerances }
+import ./allowance { Allowances, Tolerances }
 import ./axis { Axis, Column, is_grid_point }
 import ./number { Halves, Places }
 import ./order { are_ranks, entry_of, has_no_gap, has_no_repeat, point_in }
@@ -7,7 +7,6 @@ import ./problem { Problem }
 import ./rounding
 import ./sheet { Sheet, slot }
 import ./units { keeps_nine_digits }
-import ./zone { Area }
 
 // Entries are in order with the last axis changing fastest.
 pub data Grid {
@@ -93,8 +92,8 @@ pub fn Grid.of_sheet(sheet: Sheet, tolerances: Tolerances, places: Map<Text, Pla
   }
 
   name = sheet.names[axes.size]
-  areas = tolerances.zones.map(zone => Area(zone, sheet))
-  value = units.value_column(name, sheet, tolerances, areas, places.get(name))
+  rule = tolerances.rule_for(sheet)
+  value = units.value_column(name, sheet, rule, places.get(name))
   rows = order.rows_in_order(sheet, axes, ranks)
   prove every row in 0..sheet.values.size { is_grid_point(axes, point_in(sheet, row, axes)) } by {
     order.rows_are_on_the_grid(sheet, row, axes, ranks)
@@ -102,7 +101,7 @@ pub fn Grid.of_sheet(sheet: Sheet, tolerances: Tolerances, places: Map<Text, Pla
 
   for i, axis in axes { rounding.refuse_moved_ends(axis, sheet.coordinates[i]) }
 
-  allowances = allowances_for(sheet, rows, tolerances, areas, value.places)
+  allowances = rule.allowances(sheet, rows, value.places)
   grid = Grid {
     axes,
     value,
@@ -117,43 +116,6 @@ pub fn Grid.of_sheet(sheet: Sheet, tolerances: Tolerances, places: Map<Text, Pla
 
   refuse_unreachable_entries(grid)
   grid
-}
-
-// Returns the allowances of these rows.
-fn allowances_for(
-  sheet: Sheet,
-  rows: [u32],
-  tolerances: Tolerances,
-  areas: [Area],
-  places: Places,
-) -> Allowances {
-  proved require tolerances.has_areas(areas, sheet), every row in rows { row < sheet.values.size }
-  proved require if tolerances.plain_amount() is some(amount) { amount.fits(places) }
-  claim tolerances.are_stated_in(result, places)
-  claim match result {
-    :same(allowance) => every row in 0..sheet.values.size {
-      tolerances.gives(allowance, sheet, row, places)
-    }
-    :each(own, _, _) => own.size == rows.size
-      and every entry, row in rows { tolerances.gives(own[entry], sheet, row, places) }
-  }
-
-  if tolerances.plain_amount() is some(amount) {
-    whole = amount.units(places, :floor) else never
-    prove every row in 0..sheet.values.size {
-      tolerances.gives(u32(whole), sheet, row, places)
-    } by {
-      number.margin_of_an_amount(sheet.values[row], amount, places)
-    }
-
-    return :same(u32(whole))
-  }
-
-  :each(
-    rows.map(row => tolerances.allowance(areas, sheet, row, places)),
-    tolerances.overall,
-    areas.map(area => CountedZone { zone: area.zone, entries: area.entry_count(sheet) }),
-  )
 }
 
 // No answer is exactly a value that lies between two units.

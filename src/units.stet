@@ -1,5 +1,5 @@
 // Chooses the unit that the reader counts each column in. `chosen` is the user's --places, if any.
-import ./allowance { Tolerances }
+import ./allowance { Rule, Tolerances }
 import ./axis { Column }
 import ./number { Number, Places, divides }
 import ./problem { Problem }
@@ -70,14 +70,8 @@ pub fn axis_column(name: Str, coordinates: [Number], chosen: Places?) -> Column 
 }
 
 // By default the answer has the places that its allowances want, as far as nine digits allow.
-pub fn value_column(
-  name: Str,
-  sheet: Sheet,
-  tolerances: Tolerances,
-  areas: [Area],
-  chosen: Places?,
-) -> Column fails Problem {
-  proved require tolerances.has_areas(areas, sheet)
+pub fn value_column(name: Str, sheet: Sheet, rule: Rule, chosen: Places?) -> Column fails Problem {
+  proved require rule.lies_on(sheet)
   claim if succeeds {
     result.name == name and (chosen is none or result.places == chosen)
   }
@@ -86,17 +80,18 @@ pub fn value_column(
     every value in sheet.values { value.fits(result.places) }
   }
 
-  claim if succeeds and tolerances.plain_amount() is some(amount) { amount.fits(result.places) }
+  claim if succeeds and rule is :plain(amount) { amount.fits(result.places) }
 
   claim if chosen is none { succeeds }
 
   var most = number.most_places(sheet.values) else number.max_places
-  wanted = if tolerances.plain_amount() is some(amount) {
-    // The amount is stated in the answer's units, so their nine digits have to hold it too.
-    most = min(most, amount.places_allowed() else most)
-    places_for_amount(amount, sheet.values)
-  } else {
-    places_for_entries(tolerances, areas, sheet)
+  wanted = match rule {
+    :plain(amount) => {
+      // The amount is stated in the answer's units, so their nine digits have to hold it too.
+      most = min(most, amount.places_allowed() else most)
+      places_for_amount(amount, sheet.values)
+    }
+    :by_entry(tolerances, areas) => places_for_entries(tolerances, areas, sheet)
   }
 
   places = chosen else min(wanted, most)
