@@ -379,44 +379,9 @@ pub fn Number.text(self) -> Text { units_text(@digits, -@exponent) }
 
 // Returns how far an answer is from a value, in halves.
 pub fn distance(answer: i32, value: Halves) -> Int {
-  claim result < 2 * max_allowance
+  claim result == (2 * answer - value).abs() and result < 2 * max_allowance
 
   (2 * Int(answer) - value).abs()
-}
-
-// Comparing in halves loses nothing. For a value of digits / divisor units, it gives the verdict
-// that exact fractions would.
-pub proof fn halves_are_exact(
-  digits: Int,
-  divisor: Int,
-  value: Halves,
-  answer: i32,
-  tolerance: Units,
-) {
-  require divisor > 0, value == digits.floor_div(divisor) + digits.ceil_div(divisor)
-  claim (distance(answer, value) <= 2 * tolerance)
-    == ((answer - tolerance) * divisor <= digits <= (answer + tolerance) * divisor)
-}
-
-// So an answer that passes in halves is within the tolerance, which was only ever rounded down.
-pub proof fn passing_in_halves_is_enough(value: Number, margin: Ratio, answer: Int, places: Int) {
-  require margin.denominator > 0
-  require (2 * answer - value.floor(places) - value.ceiling(places)).abs() <= 2 * margin.floor()
-  claim value.is_within(margin, answer, places)
-
-  whole = margin.floor()
-  divisor = value.denominator(places)
-  error = (answer * divisor - value.numerator(places)).abs()
-  prove error <= whole * divisor
-  prove whole * margin.denominator <= margin.numerator
-}
-
-// With no percentage, the margin is just the amount.
-pub proof fn margin_of_an_amount(value: Number, amount: Number, places: Int) {
-  claim value.margin(zero, amount, places).floor() == amount.floor(places)
-
-  (margin, low) = (value.margin(zero, amount, places), amount.floor(places))
-  prove low * margin.denominator <= margin.numerator < (low + 1) * margin.denominator
 }
 
 // Whether the number is no higher than another, as exact fractions in a unit with these places.
@@ -424,35 +389,8 @@ pub spec fn Number.is_at_most(self, other: Number, places: Int) -> Bool {
   @numerator(places) * other.denominator(places) <= other.numerator(places) * @denominator(places)
 }
 
-pub proof fn rounding_keeps_order(low: Number, high: Number, places: Int) {
-  require low.is_at_most(high, places)
-  claim low.floor(places) <= high.floor(places) and low.ceiling(places) <= high.ceiling(places)
-  claim low.rounded(places) <= high.rounded(places)
-
-  order_carries_over(low, high, places, 2 * low.floor(places))
-  order_carries_over(low, high, places, 2 * low.floor(places) + 1)
-  order_carries_over(low, high, places, 2 * high.ceiling(places))
-}
-
 pub spec fn divides(factor: Int, n: Int) -> Bool {
   if factor == 0 { n == 0 } else { n % factor == 0 }
-}
-
-pub proof fn factors_divide(small: Int, large: Int, n: Int) {
-  require divides(small, large), divides(large, n)
-  claim divides(small, n)
-}
-
-// If a number rounds to a multiple of 10^fewer, then that many places fewer give the same point.
-pub proof fn zeros_can_go(number: Number, places: Int, fewer: Int) {
-  require fewer >= 0, number.rounded(places) % pow10(fewer) == 0
-  claim number.rounded(places - fewer) * pow10(fewer) == number.rounded(places)
-
-  if fewer > 0 {
-    kept = number.rounded(places) / pow10(fewer)
-    zeros_can_go(number, places, fewer - 1)
-    one_zero_can_go(number, places - fewer, kept)
-  }
 }
 
 // Writes a count of units as a decimal, with all of its places.

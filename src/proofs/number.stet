@@ -1,5 +1,57 @@
-// Why reading and rounding a number lose nothing that the reader's units could show.
+// Why reading, rounding and comparing numbers lose nothing that the reader's units could show.
 part of number
+
+// An answer that passes in halves is within the margin, which was only ever rounded down.
+pub proof fn passing_in_halves_is_enough(value: Number, margin: Ratio, answer: Int, places: Int) {
+  require margin.denominator > 0
+
+  spec halves = value.floor(places) + value.ceiling(places)
+  spec error = (answer * value.denominator(places) - value.numerator(places)).abs()
+  spec whole = margin.floor()
+  spec passes = (2 * answer - halves).abs() <= 2 * whole
+  claim if passes { value.is_within(margin, answer, places) }
+
+  // Comparing in halves loses nothing: for whole units, it gives the verdict that fractions would.
+  claim passes == (error <= whole * value.denominator(places))
+
+  prove if passes { error <= whole * value.denominator(places) }
+  prove whole * margin.denominator <= margin.numerator
+}
+
+// With no percentage, the margin is just the amount.
+pub proof fn margin_of_an_amount(value: Number, amount: Number, places: Int) {
+  claim value.margin(zero, amount, places).floor() == amount.floor(places)
+
+  (margin, low) = (value.margin(zero, amount, places), amount.floor(places))
+  prove low * margin.denominator <= margin.numerator < (low + 1) * margin.denominator
+}
+
+pub proof fn rounding_keeps_order(low: Number, high: Number, places: Int) {
+  require low.is_at_most(high, places)
+  claim low.floor(places) <= high.floor(places) and low.ceiling(places) <= high.ceiling(places)
+  claim low.rounded(places) <= high.rounded(places)
+
+  order_carries_over(low, high, places, 2 * low.floor(places))
+  order_carries_over(low, high, places, 2 * low.floor(places) + 1)
+  order_carries_over(low, high, places, 2 * high.ceiling(places))
+}
+
+pub proof fn factors_divide(small: Int, large: Int, n: Int) {
+  require divides(small, large), divides(large, n)
+  claim divides(small, n)
+}
+
+// If a number rounds to a multiple of 10^fewer, then that many places fewer give the same point.
+pub proof fn zeros_can_go(number: Number, places: Int, fewer: Int) {
+  require fewer >= 0, number.rounded(places) % pow10(fewer) == 0
+  claim number.rounded(places - fewer) * pow10(fewer) == number.rounded(places)
+
+  if fewer > 0 {
+    kept = number.rounded(places) / pow10(fewer)
+    zeros_can_go(number, places, fewer - 1)
+    one_zero_can_go(number, places - fewer, kept)
+  }
+}
 
 proof fn one_zero_can_go(number: Number, places: Int, kept: Int) {
   require number.rounded(places + 1) == 10 * kept
