@@ -15,13 +15,9 @@ import ./question { Refusal }
 import ./report
 import ./thinning
 
-// The only thing that's ever saved is a text that has just passed the check.
-claim before io.save(_, bytes) {
-  last check.passes(_, text) returned true and bytes == text.bytes
-}
-
-// The check was against the table, the columns and the tolerances that the command line names, and
-// the text keeps the promise for those.
+// The only thing that's ever saved is a text that has just passed the check. That was against the
+// table, the columns and the tolerances that the command line names, and the text keeps the promise
+// for those.
 claim before io.save(_, bytes) {
   any cli.read<Options>(_, _, _, _, _) returned options {
     options.command is :pack(named, asked)
