@@ -94,6 +94,9 @@ fn pack(input: Path?, options: Pack) {
 
   tolerances = Tolerances.read(options.tolerance, options.zones)
   places = read_places(options.places)
+
+  // `must_keep` goes only by contents, so it would let the input be replaced if that started as a
+  // header does. This also names the likely slip.
   if input is some(path) and io.is_same_file(path, options.out.path()) {
     fail Problem { message: "--out is the input, which would be lost" }
   }
@@ -158,6 +161,8 @@ spec fn is_expendable(contents: [u8]) -> Bool {
     or "// A lookup table and its reader, written by thin.".bytes.is_prefix_of(contents)
 }
 
+// This panic has its own function so that main's claim can allow it by name. Naming `pack` there
+// would allow any other panic in `pack` too.
 fn failed_its_check() -> never {
   panic("the packed table failed its check, so it wasn't written")
 }
@@ -211,7 +216,8 @@ fn report_error(exit_code: u8, message: Str) -> u8 {
 
 fn main() -> u8 {
   // Nothing crashes, here or in a library, unless thinning fails one of its two run-time checks.
-  // The recursions go one call deeper for each axis.
+  // The recursions go one call deeper for each axis. `stet prove` says that the list doesn't need
+  // the two functions, but without them the claim isn't proved.
   claim never panics except [failed_its_check, report.reason_to_keep, "deep recursion"]
 
   // Exit code 1 means a question that's out of range, and such a question never gets another.

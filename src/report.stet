@@ -13,7 +13,9 @@ data Reason { count: Int, worst: List<Reading> }
 // Errors are compared as multiples of their allowances. Multiplying across puts a miss that's
 // allowed 0 above all others, and has two of those tie.
 fn is_milder(a: Reading, b: Reading) -> Bool {
+  // This gives the same order, and only saves time: with a plain amount, nothing is multiplied.
   if a.allowance == b.allowance { return (a.error(), -a.entry) < (b.error(), -b.entry) }
+
   (i128(a.error()) * b.allowance, a.error(), -a.entry)
     < (i128(b.error()) * a.allowance, b.error(), -b.entry)
 }
