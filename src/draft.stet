@@ -5,7 +5,9 @@
 // and then a whole row, which comes to about one mix for each point and gives the same answers.
 part proofs/draft
 
-import ./axis { Axis, Breakpoints, Fraction, breakpoints_rise, fraction_between, mix, points }
+import ./axis {
+  Axis, Breakpoints, Fraction, breakpoints_rise, fraction_between, max_points, mix, points,
+}
 import ./grid { Grid }
 import ./number { Halves }
 import ./packed { Scale, Table }
@@ -33,7 +35,7 @@ pub spec fn spans(indexes: [Size], axis: Axis) -> Bool {
 }
 
 fn Ruler.new(axis: Axis, kept: [Size]) -> Ruler {
-  proved require is_rising(kept), kept[kept.size - 1] < axis.breakpoints.size <= 1 << 30
+  proved require is_rising(kept), kept[kept.size - 1] < axis.breakpoints.size <= max_points
   claim result.kept == kept
 
   var spots = List<Spot>()
@@ -85,7 +87,7 @@ pub fn Draft.new(grid: Grid, scale: Scale) -> Draft {
   proved require covers_all(scale, grid)
   claim result.fits(grid) and result.scale == scale
 
-  prove every i, axis in grid.axes { axis.breakpoints.size <= 1 << 30 } by {
+  prove every i, axis in grid.axes { axis.breakpoints.size <= max_points } by {
     layers_are_few(grid, i)
   }
 

@@ -10,7 +10,7 @@ pub type Parser {
   pub readonly ignored: List<Text>,
   pub readonly sheet: Sheet,
   layout: Layout? = none,  // It's none until the line of names has come.
-  line: Size = 0,
+  line: Size = 0,  // A line past `Size.largest()` is refused, so the claims leave that one out.
   row: Row = Row(),
 }
   claim if @layout is some(layout) {

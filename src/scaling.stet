@@ -18,7 +18,7 @@ pub fn Spread.of_values(values: [Halves]) -> Spread {
   require values.size > 0
   claim every value in values { result.has(value) }
 
-  first = whole_units(values[0])
+  first = units_below(values[0])
   var low = first, high = first, divisor = 0
   for value in values {
     invariant -number.max_units <= low <= first <= high <= number.max_units
@@ -28,7 +28,7 @@ pub fn Spread.of_values(values: [Halves]) -> Spread {
     invariant divides(divisor, first - low) and divides(divisor, high - first)
 
     spec (earlier, below, above) = (divisor, first - low, high - first)
-    units = whole_units(value)
+    units = units_below(value)
     low = min(low, units)
     high = max(high, units)
     if divisor != 1 { divisor = divisor.gcd((units - first).abs()) }
@@ -45,7 +45,8 @@ pub fn Spread.of_values(values: [Halves]) -> Spread {
   Spread { low, high, divisor: max(divisor, 1) }
 }
 
-inline fn whole_units(value: Halves) -> Units {
+// Rounds a value down to whole units.
+inline fn units_below(value: Halves) -> Units {
   claim 2 * result <= value <= 2 * result + 1
 
   Int(value) >> 1
@@ -84,8 +85,8 @@ pub fn Spread.worst_rounding(self, bits: Bits) -> Int {
 pub inline fn code_for(scale: Scale, value: Halves) -> u32 {
   proved require covers(scale, value)
   claim result < 1 << scale.bits and result * scale.step <= scale.span()
-  claim 2 * (scale.base + Int(result) * scale.step - whole_units(value)).abs() <= scale.step
+  claim 2 * (scale.base + Int(result) * scale.step - units_below(value)).abs() <= scale.step
 
   step = u32(scale.step)
-  (u32(whole_units(value) - scale.base) + step / 2) / step
+  (u32(units_below(value) - scale.base) + step / 2) / step
 }

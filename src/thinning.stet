@@ -3,6 +3,7 @@
 // Every removal is judged by the reader's own integer answers at the original grid points, so the
 // errors of the axes and of the scale can't add up unseen. Limits on error are in halves.
 import parallel
+import ./axis { max_points }
 import ./c_file
 import ./draft { Draft, Reading, all_breakpoints, covers_all, is_rising, spans }
 import ./grid { Grid }
@@ -14,7 +15,7 @@ const widths_to_try = 6
 
 // How much of each allowance a sweep may spend: the scale's rounding, and a part of what that
 // leaves for each of the axes that has had its turn.
-data Share { rounding: Size, turns: Int, axes: Int } where 1 <= turns <= axes <= 1 << 30
+data Share { rounding: Size, turns: Int, axes: Int } where 1 <= turns <= axes <= max_points
 
 const whole_allowance = Share { rounding: 0, turns: 1, axes: 1 }
 
@@ -150,8 +151,8 @@ fn sweep(grid: Grid, edit draft: Draft, axis: Size, candidates: [Size], share: S
 
 // Returns a length that fits, or else 0, such that one more doesn't fit or is over `most`. A try
 // costs as much as its length, and neighboring strides are alike, so it searches out from a guess.
-inline fn longest_stride(guess: Int, most: Int, fits: fn(Int) -> Bool) -> Int {
-  require guess >= 1, 1 <= most <= 1 << 56
+inline fn longest_stride(guess: Int, most: Size, fits: fn(Int) -> Bool) -> Int {
+  require guess >= 1, most >= 1
 
   var good: Size = 0, bad = most + 1, length = min(guess, most), jump = 1
   while bad - good > 1 {

@@ -58,14 +58,14 @@ proof fn cells_are_few(rulers: [Ruler], grid: Grid, i: Int) {
 
 proof fn scratch_is_small(rulers: [Ruler], grid: Grid) {
   require lie_on(rulers, grid)
-  claim scratch_from(rulers, 0) <= 1 << 60
+  claim scratch_from(rulers, 0) <= max_points * max_points
 
   cells_are_few(rulers, grid, 0)
 }
 
 proof fn layers_are_few(grid: Grid, i: Int) {
   require 0 <= i < grid.axes.size
-  claim grid.axes[i].breakpoints.size <= points(grid.axes, i + 1) <= grid.values.size <= 1 << 30
+  claim grid.axes[i].breakpoints.size <= points(grid.axes, i + 1) <= grid.values.size <= max_points
 }
 
 proof fn layer_is_inside(grid: Grid, i: Int, outer: Int) {
@@ -73,7 +73,7 @@ proof fn layer_is_inside(grid: Grid, i: Int, outer: Int) {
 
   spec size = grid.axes[i].breakpoints.size
   claim 0 <= outer * size
-    and outer * size + size <= points(grid.axes, i + 1) <= grid.values.size <= 1 << 30
+    and outer * size + size <= points(grid.axes, i + 1) <= grid.values.size <= max_points
 
   layers_are_few(grid, i)
 }
