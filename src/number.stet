@@ -379,7 +379,7 @@ pub fn Number.text(self) -> Text { units_text(@digits, -@exponent) }
 
 // Returns how far an answer is from a value, in halves.
 pub fn distance(answer: i32, value: Halves) -> Int {
-  claim result == (2 * answer - value).abs() and result < 2 * max_allowance
+  claim result == (2 * Int(answer) - value).abs() and result < 2 * max_allowance
 
   (2 * Int(answer) - value).abs()
 }
