@@ -63,6 +63,8 @@ pub fn Sheet.add_row(edit self, numbers: [Number], line: Size) {
   spec axes = @coordinates.size
   for i in 0..@coordinates.size {
     invariant @coordinates.size == axes and @index_of.size == axes
+
+    // Each axis adds one index, after those of the earlier entries.
     invariant @indexes.size == before.indexes.size + i and before.indexes.is_prefix_of(@indexes)
     invariant every j, known in @coordinates {
       known.size <= @values.size + Int(j < i)

@@ -15,7 +15,6 @@ pub proof fn passing_in_halves_is_enough(value: Number, margin: Ratio, answer: I
   claim passes == (error <= whole * value.denominator(places))
 
   prove if passes { error <= whole * value.denominator(places) }
-  prove whole * margin.denominator <= margin.numerator
 }
 
 // With no percentage, the margin is just the amount.

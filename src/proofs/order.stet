@@ -10,8 +10,10 @@ proof fn rank_is_index(sheet: Sheet, row: Int, axes: [Axis], ranks: [List<Size>]
     and rank == axes[i].index_at(coordinate)
     and axes[i].breakpoints[rank] == coordinate
 
-  // The row's index is that of a known coordinate, and each of those has a rank.
+  // The row's index is that of a known coordinate.
   prove sheet.indexes[slot(row, i, sheet.coordinates.size)] < sheet.coordinates[i].size
+
+  // Each of those has a rank.
   prove are_ranks(ranks[i], sheet.coordinates[i], axes[i])
 }
 
